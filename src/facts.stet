@@ -1,0 +1,116 @@
+// The statement of facts: what happened at each port, and when.
+import csv
+import ./names { Name }
+import ./stamp { Stamp }
+
+pub type Operation = loading | discharge
+
+// A period in which something held the vessel up. The charter says whether it counts.
+pub data Delay { cause: Name, from: Stamp, to: Stamp }
+
+pub data PortCall {
+  port: Name,
+  operation: Operation,
+  notice_tendered: Stamp,
+  all_fast: Stamp,
+  completed: Stamp,
+  hoses_disconnected: Stamp,
+  delays: List<Delay>,
+}
+  where notice_tendered.minute <= completed.minute,
+    all_fast.minute <= completed.minute <= hoses_disconnected.minute
+
+// The calls are in order of time, and the last one is a discharge.
+pub type Facts { pub readonly calls: List<PortCall> } where calls.size > 0
+
+pub data Invalid { message: Text }
+
+table Milestone       | label: Str {
+  notice_tendered     | "notice tendered"
+  all_fast            | "all fast"
+  loading_completed   | "loading completed"
+  discharge_completed | "discharge completed"
+  hoses_disconnected  | "hoses disconnected"
+}
+
+// A row with no `to` is a milestone, and any other is a delay.
+data Row is csv.Csv { port: Name, event: Name, from: Stamp, to: Stamp? }
+
+pub fn parse(text: Str) -> Facts fails Invalid {
+  rows = csv.decode<Row>(text, ',', csv.RecordOptions { trim_cells: true }) catch e {
+    fail Invalid { message: "{e}" }
+  }
+
+  var calls = List<PortCall>()
+  for _, port_rows in rows.group_by(row => names.key(row.port)) { calls.push(port_call(port_rows)) }
+  calls.sort_by(call => call.arrival())
+
+  for at in 1..calls.size {
+    if calls[at].arrival() < calls[at - 1].hoses_disconnected.minute {
+      fail invalid(calls[at].port, "the call begins before the one at {calls[at - 1].port} ends")
+    }
+  }
+
+  last = calls.last() else fail Invalid { message: "there are no port calls" }
+  if last.operation is :loading { fail invalid(last.port, "the last call isn't a discharge") }
+  Facts { calls }
+}
+
+// With several discharge ports, it's the last one's.
+pub fn Facts.discharge_completed(self) -> Stamp { @calls[@calls.size - 1].completed }
+
+// The time at which the vessel was released from its last port.
+pub fn Facts.end(self) -> Stamp { @calls[@calls.size - 1].hoses_disconnected }
+
+pub fn PortCall.arrival(self) -> Int { min(@notice_tendered.minute, @all_fast.minute) }
+
+// Puts together the rows of one port.
+fn port_call(rows: [Row]) -> PortCall fails Invalid {
+  port = rows[0].port
+  var times = Map<Milestone, Stamp>(), delays = List<Delay>()
+  for row in rows {
+    milestone = Milestone.all.first_where(known => names.key(known.label) == names.key(row.event))
+    match (milestone, row.to) {
+      (some(known), none) => {
+        if times.has(known) { fail invalid(port, "\"{known.label}\" is there twice") }
+        times[known] = row.from
+      }
+      (some(known), some(_)) => fail invalid(port, "\"{known.label}\" can't have a \"to\" time")
+      (none, none) =>
+        fail invalid(port, "\"{row.event}\" is no milestone, so it needs a \"to\" time")
+      (none, some(to)) => {
+        if to.minute < row.from.minute {
+          fail invalid(port, "\"{row.event}\" ends before it begins")
+        }
+
+        delays.push(Delay { cause: row.event, from: row.from, to })
+      }
+    }
+  }
+
+  (operation, completed) = match (times.get(:loading_completed), times.get(:discharge_completed)) {
+    (some(loaded), none) => (Operation.loading, loaded)
+    (none, some(discharged)) => (Operation.discharge, discharged)
+    else => fail invalid(port, "it needs either \"loading completed\" or \"discharge completed\"")
+  }
+
+  notice_tendered = time_of(times, :notice_tendered, port)
+  all_fast = time_of(times, :all_fast, port)
+  hoses_disconnected = time_of(times, :hoses_disconnected, port)
+  if completed.minute < max(notice_tendered.minute, all_fast.minute) {
+    fail invalid(port, "{operation.name} is completed before notice is tendered or all is fast")
+  }
+
+  if hoses_disconnected.minute < completed.minute {
+    fail invalid(port, "the hoses are disconnected before {operation.name} is completed")
+  }
+
+  delays.sort_by(delay => delay.from.minute)
+  PortCall { port, operation, notice_tendered, all_fast, completed, hoses_disconnected, delays }
+}
+
+fn time_of(times: Map<Milestone, Stamp>, milestone: Milestone, port: Str) -> Stamp fails Invalid {
+  times.get(milestone) else fail invalid(port, "\"{milestone.label}\" is missing")
+}
+
+fn invalid(port: Str, problem: Str) -> Invalid { Invalid { message: "{port}: {problem}" } }

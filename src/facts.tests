@@ -1,0 +1,67 @@
+const example: Str = embed "../example/facts.csv"
+
+fn problem(text: Str) -> Text {
+  _ = parse(text) catch e { return e.message }
+  "no problem"
+}
+
+fn problem_with(original: Str, replacement: Str) -> Text {
+  problem(example.replace(original, replacement))
+}
+
+test "the rows are gathered by port, in whatever order they come" {
+  facts = parse(example)
+  expect facts.calls.map(call => "{call.port} {call.operation} {call.delays.size}")
+    == ["Ras Tanura loading 2", "Rotterdam discharge 3"]
+  expect "{facts.discharge_completed()}" == "2026-12-27 14:00+01:00"
+
+  lines = example.lines()
+  expect parse("{lines[0]}\n{lines[1..].reversed().join("\r\n")}").calls == facts.calls
+}
+
+test "discharge is completed at the last of several discharge ports" {
+  facts = parse(
+    example + """
+      Hamburg,Notice Tendered,2026-12-29 00:00+01:00,
+      Hamburg,All fast,2026-12-29 01:00+01:00,
+      hamburg,discharge completed,2026-12-30 02:00+01:00,
+      Hamburg,hoses disconnected,2026-12-30 03:00+01:00,
+      """
+  )
+  expect "{facts.discharge_completed()}" == "2026-12-30 02:00+01:00"
+}
+
+test "facts that are incomplete are refused" {
+  expect problem("port,event,from,to\n") == "there are no port calls"
+  expect problem_with("Rotterdam,all fast,2026-12-26 12:00+01:00,\n", "")
+    == `Rotterdam: "all fast" is missing`
+  expect problem_with("Rotterdam,discharge completed,2026-12-27 14:00+01:00,\n", "")
+    == `Rotterdam: it needs either "loading completed" or "discharge completed"`
+  expect problem_with("discharge completed", "loading completed")
+    == "Rotterdam: the last call isn't a discharge"
+  expect problem_with(",2026-12-03 02:00+03:00", ",")
+    == `Ras Tanura: "bad weather" is no milestone, so it needs a "to" time`
+  expect problem_with("06:00+03:00", "06:00").contains("with its UTC offset")
+}
+
+test "facts that contradict each other are refused" {
+  expect problem_with("Rotterdam,all fast", "Ras Tanura,all fast")
+    == `Ras Tanura: "all fast" is there twice`
+  expect problem_with("Tanura,bad weather", "Tanura,all fast")
+    == `Ras Tanura: "all fast" can't have a "to" time`
+  expect problem_with("12-03 02:00", "12-02 02:00")
+    == `Ras Tanura: "bad weather" ends before it begins`
+  expect problem_with("12-27 14:00", "12-26 11:00")
+    == "Rotterdam: discharge is completed before notice is tendered or all is fast"
+  expect problem_with("12-27 15:08", "12-27 13:59")
+    == "Rotterdam: the hoses are disconnected before discharge is completed"
+  expect problem_with("12-03 19:15", "12-25 19:15")
+    == "Rotterdam: the call begins before the one at Ras Tanura ends"
+}
+
+test "damaged facts are read or refused, and never crash" (position: u16, new_byte: u8?) {
+  var damaged = copy example.bytes
+  at = Int(position) % damaged.size
+  if new_byte is some(byte) { damaged[at] = byte } else { damaged.truncate(at) }
+  _ = problem(damaged.utf8_lossy())
+}

@@ -1,0 +1,35 @@
+// Compares the names that a clerk types: ports, causes, documents, vessels and voyages.
+import unicode
+
+// One line of text that has something in it to tell it apart by.
+pub type Name = Text where is_name(it), "must be one line with a letter or a digit in it"
+
+fn is_name(text: Str) -> Bool {
+  text.chars.any(is_significant) and not text.chars.any(char => char.is_unsafe_to_print())
+}
+
+fn is_significant(char: Char) -> Bool { char.is_digit() or unicode.is_letter(char) }
+
+// Two names are the same if their keys are. A key has only the letters and digits, in lower case,
+// but keeps two numbers apart, since voyage 1/23 isn't voyage 12/3.
+pub fn key(name: Str) -> Text {
+  var kept = "", is_after_digit = false, is_after_gap = false
+  for char in unicode.name_key(name).chars {
+    if not is_significant(char) {
+      is_after_gap = true
+      continue
+    }
+
+    if is_after_digit and is_after_gap and char.is_digit() { kept.push('-') }
+    kept.push_char(char)
+    (is_after_digit, is_after_gap) = (char.is_digit(), false)
+  }
+
+  kept
+}
+
+expect key("M/T Nordic Star ") == key("mt nordic-star")
+expect key("V.12/26") == key("v12-26")
+expect key("ÅSGARD") == key("A\u{30a}sgard")
+expect key("1/23") != key("12/3")
+expect Name.of(each("", " - ", "two\nlines")) is none
