@@ -1,0 +1,93 @@
+import ./stamp { Stamp }
+
+const example: Str = embed "../example/facts.csv"
+
+fn terms(allowed_hours: Hours, notice_hours: Hours = 6) -> Terms {
+  Terms {
+    allowed_hours,
+    notice_hours,
+    exceptions: [
+      Exception { cause: "Bad Weather" },
+      Exception { cause: "shifting to berth", also_on_demurrage: true },
+    ],
+  }
+}
+
+test "the example voyage, worked out by hand" {
+  // Ras Tanura: 55h15 less 2h30 of shifting and 6h of weather. Rotterdam: 59h08 less 3h of
+  // shifting. Its weather comes on demurrage, and counts.
+  counted = tally(facts.parse(example), terms(72))
+  expect counted.used == (46 * 60 + 45) + (56 * 60 + 8)
+  expect counted.demurrage() == 30 * 60 + 53
+
+  // With laytime to spare, that weather is excepted too.
+  roomy = tally(facts.parse(example), terms(100))
+  expect (roomy.used, roomy.demurrage()) == (counted.used - 180, 0)
+}
+
+test "weather that begins just as laytime runs out counts, and a minute sooner it doesn't" {
+  weather = Pause { from: 10, to: 20, cause: "weather", also_on_demurrage: false }
+  stay = Stay { from: 0, to: 30, pauses: [weather] }
+  expect count_stays([stay], 10).demurrage() == 20
+  expect count_stays([stay], 11).demurrage() == 9
+}
+
+// Small numbers, so that delays often overlap, touch and stick out of the stay.
+type Small = Int where 0 <= it <= 40
+
+table Cause | text: Str {
+  weather   | "bad weather"
+  shifting  | "shifting to berth"
+  no_cargo  | "awaiting cargo"
+}
+
+data Holdup { cause: Cause, from: Small, minutes: Small }
+data Visit { notice: Small, all_fast: Small, work: Small, holdups: List<Holdup> }
+
+fn Visit.end(self) -> Int { max(@notice, @all_fast) + @work }
+
+fn Visit.rows(self, port: Str, start: Int) -> Text {
+  var rows = ""
+  for (event, minute) in [
+    ("notice tendered", Int(@notice)),
+    ("all fast", Int(@all_fast)),
+    ("discharge completed", @end()),
+    ("hoses disconnected", @end() + 2),
+  ] {
+    rows.add("{port},{event},{written(start + minute)},\n")
+  }
+
+  for holdup in @holdups {
+    from = start + holdup.from
+    rows.add("{port},{holdup.cause.text},{written(from)},{written(from + holdup.minutes)}\n")
+  }
+
+  rows
+}
+
+// Each time is written in another zone.
+fn written(minute: Minute) -> Text { "{Stamp { minute, offset: minute % 7 * 30 - 90 }}" }
+
+test "matches a count of one minute at a time" (first: Visit, second: Visit, thirds: Small) {
+  var used = 0, demurrage = 0
+  for visit in [first, second] {
+    for minute in 0..visit.end() + 2 {
+      if minute < visit.notice + 6 and minute < visit.all_fast { continue }
+      causes = visit.holdups
+        .filter(holdup => holdup.from <= minute < holdup.from + holdup.minutes)
+        .map(holdup => holdup.cause)
+      if causes.has(:shifting) { continue }
+      if used >= thirds * 3 { demurrage += 1 } else if causes.has(:weather) { continue }
+      used += 1
+    }
+  }
+
+  statement = facts.parse("port,event,from,to\n{second.rows("A", 100)}{first.rows("B", 0)}")
+  counted = tally(statement, terms(Hundredths.units(thirds * 5), 0.1))
+  expect (counted.used, counted.demurrage()) == (used, demurrage)
+
+  spans = counted.spans.flat_map(port_spans => port_spans)
+  expect spans.filter(span => span.counting is :demurrage).sum(span => span.to - span.from)
+    == demurrage
+  expect every at in 1..spans.size { spans[at - 1].to <= spans[at].from }
+}
