@@ -29,7 +29,9 @@ pub Stamp is FromText {
 pub fn Stamp.moment(self) -> Moment { Moment.from_seconds(@minute * 60) }
 
 // As in "1d 02h 05m".
-pub fn format_minutes(minutes: Size) -> Text {
+pub fn format_minutes(minutes: Int) -> Text {
+  require minutes >= 0
+
   "{minutes / 1440}d {(minutes / 60 % 24).zero_pad(2)}h {(minutes % 60).zero_pad(2)}m"
 }
 

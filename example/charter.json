@@ -1,0 +1,16 @@
+{
+  "vessel": "MT Nordic Star",
+  "voyage": "12/26",
+  "dated": "2026-11-16",
+  "owner": "Fjord Tankers AS",
+  "charterer": "Meridian Oil Trading Ltd",
+  "laytime": {
+    "allowed_hours": 72,
+    "notice_hours": 6,
+    "exceptions": [
+      { "cause": "bad weather" },
+      { "cause": "shifting to berth", "also_on_demurrage": true }
+    ]
+  },
+  "demurrage_rate": { "amount": 25000, "currency": "USD", "per": "day" }
+}

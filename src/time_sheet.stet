@@ -1,0 +1,89 @@
+// Writes the time sheet, from which the charterer can check a claim line by line.
+import unicode
+import ./facts { PortCall }
+import ./laytime { Span }
+import ./stamp { Stamp, format_minutes }
+import ./voyage { Voyage }
+
+pub fn write(sailed: Voyage) -> Text {
+  var sections: List<Text> = [heading(sailed)]
+  for at, call in sailed.statement.calls {
+    sections.push(facts_of(call))
+    sections.push(count_of(call, sailed.tally.spans[at]))
+  }
+
+  sections.push(totals(sailed))
+  sections.join("\n")
+}
+
+// The figures that the claim comes down to.
+pub fn totals(sailed: Voyage) -> Text {
+  tally = sailed.tally
+  columns([
+    ["Laytime used", format_minutes(tally.used)],
+    ["Laytime allowed", format_minutes(tally.allowed)],
+    ["Time on demurrage", "{format_minutes(tally.demurrage())} ({tally.demurrage()} min)"],
+    ["Demurrage rate", sailed.terms.demurrage_rate.describe()],
+    ["Demurrage due", sailed.amount_text()],
+  ])
+}
+
+fn heading(sailed: Voyage) -> Text {
+  terms = sailed.terms
+  exceptions = terms.laytime.exceptions.map(exception => {
+    if exception.also_on_demurrage {
+      "{exception.cause} (also on demurrage)"
+    } else {
+      exception.cause
+    }
+  })
+
+  "TIME SHEET: {terms.title()}\n\n" + columns([
+    ["Owner", terms.owner],
+    ["Charterer", terms.charterer],
+    ["Charter party dated", "{terms.dated}"],
+    ["Notice time", format_minutes(laytime.minutes_in(terms.laytime.notice_hours))],
+    ["Exceptions", if exceptions.is_empty() { "none" } else { exceptions.join(", ") }],
+  ])
+}
+
+// Lists every delay, so that one whose cause is misspelled or whose date is wrong can be seen.
+fn facts_of(call: PortCall) -> Text {
+  var rows: List<List<Text>> = [
+    ["Notice tendered", "{call.notice_tendered}"],
+    ["All fast", "{call.all_fast}"],
+    [
+      if call.operation is :loading { "Loading completed" } else { "Discharge completed" },
+      "{call.completed}",
+    ],
+    ["Hoses disconnected", "{call.hoses_disconnected}"],
+  ]
+  for delay in call.delays {
+    rows.push(["Delay: {delay.cause}", "{delay.from} to {delay.to}"])
+  }
+
+  "{unicode.upper(call.port)} ({call.operation.name})\n{columns(rows)}"
+}
+
+fn count_of(call: PortCall, spans: [Span]) -> Text {
+  offset = call.notice_tendered.offset
+  var rows: List<List<Text>> = [["From", "To", "Time", "Counts as"]]
+  for span in spans {
+    counts_as = match span.counting {
+      :laytime => "laytime"
+      :demurrage => "demurrage"
+      :excepted(cause) => "excepted: {cause}"
+    }
+
+    rows.push([
+      "{Stamp { minute: span.from, offset }}",
+      "{Stamp { minute: span.to, offset }}",
+      format_minutes(span.to - span.from),
+      counts_as,
+    ])
+  }
+
+  unicode.format_table(rows, [:left, :left, :right])
+}
+
+fn columns(rows: [List<Text>]) -> Text { unicode.format_table(rows, []) }

@@ -1,0 +1,45 @@
+// Reads a voyage folder, and works out what's owed for the voyage.
+import io
+import json
+import ./charter { Charter }
+import ./facts { Facts }
+import ./failure { Failure, unusable }
+import ./laytime { Tally }
+import ./money { Money }
+
+pub type Voyage {
+  pub readonly terms: Charter,
+  pub readonly statement: Facts,
+  pub readonly tally: Tally,
+  pub readonly amount: Money,
+}
+  // The amount is the charter's rate for the time on demurrage.
+  claim @terms.demurrage_rate.charge(@tally.demurrage()) == @amount
+
+pub fn Voyage.new(take terms: Charter, take statement: Facts) -> Voyage fails Failure {
+  tally = laytime.tally(statement, terms.laytime)
+  amount = terms.demurrage_rate.charge(tally.demurrage())
+    else fail unusable("the demurrage comes to more than can be counted in cents")
+  Voyage { terms, statement, tally, amount }
+}
+
+pub fn load(folder: Path) -> Voyage fails Failure {
+  terms_path: Path = "{folder}/charter.json"
+  terms = json.decode_strict<Charter>(read_text(terms_path)) catch json.Error(e) {
+    fail unusable("{terms_path.display()}: {e}")
+  }
+
+  facts_path: Path = "{folder}/facts.csv"
+  statement = facts.parse(read_text(facts_path)) catch facts.Invalid(e) {
+    fail unusable("{facts_path.display()}: {e.message}")
+  }
+
+  Voyage.new(terms, statement)
+}
+
+// As in "USD 12,500.00".
+pub fn Voyage.amount_text(self) -> Text { money.format(@amount, @terms.demurrage_rate.currency) }
+
+fn read_text(path: Path) -> Text fails Failure {
+  io.read_text(path) catch e { fail unusable("{e.unquoted()}") }
+}
