@@ -12,5 +12,9 @@
       { "cause": "shifting to berth", "also_on_demurrage": true }
     ]
   },
-  "demurrage_rate": { "amount": 25000, "currency": "USD", "per": "day" }
+  "demurrage_rate": { "amount": 25000, "currency": "USD", "per": "day" },
+  "time_bar": {
+    "days": 90,
+    "documents": ["Statement of facts", "Notice of readiness", "Pumping log"]
+  }
 }

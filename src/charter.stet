@@ -4,6 +4,7 @@ import time
 import ./laytime
 import ./money
 import ./names { Name }
+import ./time_bar
 
 pub data Charter is Json {
   vessel: Name,
@@ -13,6 +14,7 @@ pub data Charter is Json {
   charterer: Name,
   laytime: laytime.Terms,
   demurrage_rate: money.Rate,
+  time_bar: time_bar.Clause,
 }
 
 pub fn Charter.title(self) -> Text { "{@vessel}, voyage {@voyage}" }

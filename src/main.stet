@@ -2,6 +2,7 @@
 import cli
 import io
 import system
+import ./dossier
 import ./failure { Failure, unusable }
 import ./time_sheet
 import ./voyage
@@ -11,13 +12,22 @@ data Options { command: Command }
 
 type Command =
   | sheet(voyage: cli.File)  // print a voyage's time sheet
+  | check(voyage: cli.File)  // say whether its claim could be sent now
 
 Options is cli.Cli { command as "COMMAND" }
 
 fn run(command: Command) fails Failure {
   match command {
     :sheet(folder) => print(time_sheet.write(voyage.load(folder.path())))
+    :check(folder) => check_claim(folder.path())
   }
+}
+
+fn check_claim(folder: Path) fails Failure {
+  papers = dossier.load(folder)
+  papers.check_time(Clock.now())
+  sailed = papers.sailed
+  print("{sailed.terms.title()}: {sailed.amount_text()} can be claimed before {sailed.deadline}\n")
 }
 
 fn print(text: Str) fails Failure {

@@ -1,18 +1,30 @@
 // These tests run the real main on a simulated machine.
-import server/scenarios { CommandResult, read_file, remove_file, run_command, write_file }
+import time
+import server/scenarios {
+  CommandResult, checkpoint, move_clock, read_file, remove_file, run_command, write_file,
+}
 
 const example_charter: Str = embed "../example/charter.json"
 const example_facts: Str = embed "../example/facts.csv"
 const example_sheet: Str = embed "../test/time-sheet.txt"
+const example_documents = embed "../example/documents/"
+
+const deadline = "2027-03-27T13:00:00Z"
 
 fn add_voyage(folder: Str) {
   write_file("{folder}/charter.json", example_charter)
   write_file("{folder}/facts.csv", example_facts)
+  for (name, bytes) in example_documents { write_file("{folder}/documents/{name}", bytes) }
 }
+
+fn moment(text: Str) -> Moment { time.parse(text) else panic("that's a time") }
+
+fn set_clock(to: Moment) { move_clock(to - Moment.from_ms(checkpoint().at)) }
 
 // Runs a test on a machine that has the example voyage in the folder v.
 fn in_office(scene: fn()) {
   scenarios.run(main, autostart: false, () => {
+    set_clock(moment("2027-01-07T09:00:00Z"))
     add_voyage("v")
     scene()
   })
@@ -53,11 +65,53 @@ test "a misspelled or impossible term isn't passed over" with scenarios {
     ("72", "72.01", "allowed_hours"),
     ("USD", "dollars", "currency"),
     ("Nordic Star", `Nordic\nStar`, "vessel"),
+    ("90", "0", "days"),
   )
   in_office(() => {
     change_file("v/charter.json", original, replacement)
     ran = run_command("sheet v")
     expect ran.exit_code == 2 and ran.stdout == ""
     expect ran.stderr.starts_with("demurrage: v/charter.json: ") and ran.stderr.contains(field)
+  })
+}
+
+test "check passes a claim until its deadline" with scenarios {
+  in_office(() => {
+    set_clock(moment(deadline) - 1s)
+    expect run_command("check v") == CommandResult {
+      stdout: "MT Nordic Star, voyage 12/26: USD 32,170.13 can be claimed before 2027-03-27 14:00+01:00\n",
+    }
+
+    set_clock(moment(deadline))
+    expect run_command("check v")
+      == stopped(1, "refused: the claim has been time-barred since 2027-03-27 14:00+01:00")
+  })
+}
+
+test "every document that's missing or empty is named" with scenarios {
+  in_office(() => {
+    remove_file("v/documents/statement-of-facts.txt")
+    write_file("v/documents/pumping-log.txt", "")
+    expect run_command("check v") == stopped(
+      1,
+      "refused: documents that the time-bar clause names are missing: Statement of facts, Pumping log",
+    )
+  })
+}
+
+test "a subfolder of documents isn't silently left out" with scenarios {
+  in_office(() => {
+    write_file("v/documents/protests/terminal.pdf", "signed")
+    expect run_command("check v") == stopped(2, "v/documents/protests: only a file can be attached")
+  })
+}
+
+test "there's no claim for nothing, or for a voyage that isn't over" with scenarios {
+  in_office(() => {
+    set_clock(moment("2026-12-27T14:07:00Z"))
+    expect run_command("check v")
+      == stopped(1, "refused: the statement of facts ends in the future, at 2026-12-27 15:08+01:00")
+    change_file("v/charter.json", "72", "120")
+    expect run_command("check v") == stopped(1, "refused: no demurrage is due")
   })
 }

@@ -6,21 +6,28 @@ import ./facts { Facts }
 import ./failure { Failure, unusable }
 import ./laytime { Tally }
 import ./money { Money }
+import ./stamp { Stamp }
 
 pub type Voyage {
   pub readonly terms: Charter,
   pub readonly statement: Facts,
   pub readonly tally: Tally,
   pub readonly amount: Money,
+  pub readonly deadline: Stamp,
 }
   // The amount is the charter's rate for the time on demurrage.
   claim @terms.demurrage_rate.charge(@tally.demurrage()) == @amount
+
+  // The deadline is the clause's days after discharge was completed.
+  claim @deadline.minute == @statement.discharge_completed().minute + @terms.time_bar.days * 1440
 
 pub fn Voyage.new(take terms: Charter, take statement: Facts) -> Voyage fails Failure {
   tally = laytime.tally(statement, terms.laytime)
   amount = terms.demurrage_rate.charge(tally.demurrage())
     else fail unusable("the demurrage comes to more than can be counted in cents")
-  Voyage { terms, statement, tally, amount }
+  deadline = terms.time_bar.deadline(statement.discharge_completed())
+    else fail unusable("the time-bar clause puts the deadline after the year 9999")
+  Voyage { terms, statement, tally, amount, deadline }
 }
 
 pub fn load(folder: Path) -> Voyage fails Failure {

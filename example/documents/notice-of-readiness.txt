@@ -1,0 +1,1 @@
+This stands in for the signed notice of readiness.

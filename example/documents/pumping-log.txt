@@ -1,0 +1,1 @@
+This stands in for the signed pumping log.

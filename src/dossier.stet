@@ -1,0 +1,65 @@
+// A voyage together with its signed documents: all that a claim is made from.
+import io
+import ./failure { Failure, refused, unusable }
+import ./time_bar { Document }
+import ./voyage { Voyage }
+
+// The documents are read once, so the bytes that were checked are the ones that are sent.
+pub type Dossier { pub readonly sailed: Voyage, pub readonly documents: List<Document> }
+  claim @sailed.terms.time_bar.is_met_by(@documents)
+  claim @sailed.amount > 0
+
+pub fn Dossier.new(take sailed: Voyage, take documents: List<Document>) -> Dossier fails Failure {
+  // A complete claim for money that's owed is never refused here.
+  claim succeeds == (old sailed.amount > 0 and (old sailed).terms.time_bar.is_met_by(old documents))
+
+  if sailed.amount <= 0 { fail refused("no demurrage is due") }
+  missing = sailed.terms.time_bar.missing(documents)
+  if not missing.is_empty() {
+    fail refused("documents that the time-bar clause names are missing: {missing.join(", ")}")
+  }
+
+  Dossier { sailed, documents }
+}
+
+pub fn load(folder: Path) -> Dossier fails Failure {
+  sailed = voyage.load(folder)
+  documents = read_documents("{folder}/documents") catch io.Error(e) {
+    fail unusable("{e.unquoted()}")
+  }
+
+  Dossier.new(sailed, documents)
+}
+
+// Fails unless a claim may be sent at this time.
+pub fn Dossier.check_time(self, now: Moment) fails Failure {
+  claim if succeeds { time_bar.is_in_time(now, @sailed.deadline) }
+
+  if not time_bar.is_in_time(now, @sailed.deadline) {
+    fail refused("the claim has been time-barred since {@sailed.deadline}")
+  }
+
+  // A mistyped year would otherwise move the deadline, and let a late claim through.
+  end = @sailed.statement.end()
+  if now < end.moment() {
+    fail refused("the statement of facts ends in the future, at {end}")
+  }
+}
+
+// Anything that can't be attached, such as a subfolder, fails rather than being left out.
+fn read_documents(folder: Path) -> List<Document> fails io.Error | Failure {
+  file_names = io.list_names(folder) catch io.Error { reason: :missing, .. } { return [] }
+
+  var documents = List<Document>()
+  for name in file_names {
+    if name.starts_with(".") { continue }
+    path: Path = "{folder}/{name}"
+    if io.stat(path)?.kind != :file {
+      fail unusable("{path.display()}: only a file can be attached")
+    }
+
+    documents.push(Document { name, bytes: io.read(path) })
+  }
+
+  documents
+}

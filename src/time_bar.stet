@@ -1,0 +1,48 @@
+// The time-bar clause: when a claim has to be made by, and which documents have to come with it.
+import json { Json }
+import ./names { Name }
+import ./stamp { Minute, Stamp }
+
+pub type Days = Int where it >= 1
+
+pub data Clause is Json { days: Days, documents: List<Name> }
+
+// A signed document, by the name of its file.
+pub data Document { name: Text, bytes: List<u8> }
+
+// Returns the first minute at which a claim is too late, or none if that's after the year 9999.
+pub fn Clause.deadline(self, discharge_completed: Stamp) -> Stamp? {
+  claim if result is some(deadline) {
+    deadline.minute - discharge_completed.minute == @days * 24 * 60
+  }
+
+  minute = try discharge_completed.minute.checked_add(try @days.checked_mul(1440))
+  Stamp { minute: try Minute.of(minute), offset: discharge_completed.offset }
+}
+
+pub fn is_in_time(now: Moment, deadline: Stamp) -> Bool {
+  claim result == (now.micros() < deadline.minute * 60_000_000)
+
+  now < deadline.moment()
+}
+
+// Returns the names in the clause that none of the documents answers to.
+pub fn Clause.missing(self, documents: [Document]) -> List<Name> {
+  claim result.is_empty() == @is_met_by(documents)
+
+  @documents.filter(name => not documents.any(document => document.answers_to(name)))
+}
+
+pub spec fn Clause.is_met_by(self, documents: [Document]) -> Bool {
+  every name in @documents {
+    any document in documents { document.answers_to(name) }
+  }
+}
+
+// The clause may name a file with or without its extension. An empty file is no document.
+pub fn Document.answers_to(self, name: Str) -> Bool {
+  claim if result { @bytes.size > 0 }
+
+  (stem, _) = @name.cut_last('.')
+  @bytes.size > 0 and (names.key(stem) == names.key(name) or names.key(@name) == names.key(name))
+}

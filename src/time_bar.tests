@@ -1,0 +1,36 @@
+fn at(text: Str) -> Stamp { Stamp.read(text) else panic("that's a time") }
+
+fn signed(name: Str) -> Document { Document { name, bytes: copy "signed".bytes } }
+
+test "the deadline is whole days after discharge, and is itself too late" {
+  deadline = Clause { days: 90, documents: [] }.deadline(at("2027-12-27 14:00+01:00"))
+    else panic("it's in range")
+  expect "{deadline}" == "2028-03-26 14:00+01:00"  // 2028 is a leap year.
+
+  in_utc = at("2028-03-26 13:00Z").moment()
+  expect is_in_time(in_utc - 1us, deadline)
+  expect not is_in_time(in_utc + each(0us, 1us, 24h), deadline)
+}
+
+test "a deadline too far off for the calendar isn't wrapped around" {
+  clause = Clause { days: each(3_000_000, Int.max_value()), documents: [] }
+  expect clause.deadline(at("2026-12-27 14:00Z")) is none
+}
+
+test "a document is found by its file's name, however that's written" {
+  clause = Clause { days: 90, documents: ["Notice of readiness", "log.pdf"] }
+  notice = signed(each("notice-of-readiness.pdf", "Notice_Of_Readiness.JPG", "notice of readiness"))
+  expect clause.missing([signed("log.pdf"), notice]) == []
+  expect clause.missing([signed("log.txt"), notice]) == ["log.pdf"]
+}
+
+test "a draft, a part of the name or an empty file doesn't count" {
+  clause = Clause { days: 90, documents: ["pumping log"] }
+  document = each(
+    signed("pumping-log-draft.pdf"),
+    signed("log.pdf"),
+    signed("pumping-log.pdf.part"),
+    Document { name: "pumping-log.pdf", bytes: [] },
+  )
+  expect clause.missing([document]) == ["pumping log"]
+}
