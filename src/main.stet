@@ -4,6 +4,7 @@ import io
 import system
 import ./dossier
 import ./failure { Failure, unusable }
+import ./ledger_file
 import ./time_sheet
 import ./voyage
 
@@ -11,8 +12,12 @@ import ./voyage
 data Options { command: Command }
 
 type Command =
-  | sheet(voyage: cli.File)  // print a voyage's time sheet
-  | check(voyage: cli.File)  // say whether its claim could be sent now
+  | sheet(voyage: cli.File)                // print a voyage's time sheet
+  | check(voyage: cli.File)                // say whether its claim could be sent now
+  | ledger                                 // list the attempts to send a claim
+  | settle(number: Int, outcome: Finding)  // record an unconfirmed attempt as sent or not-sent
+
+type Finding = sent | not_sent
 
 Options is cli.Cli { command as "COMMAND" }
 
@@ -20,14 +25,26 @@ fn run(command: Command) fails Failure {
   match command {
     :sheet(folder) => print(time_sheet.write(voyage.load(folder.path())))
     :check(folder) => check_claim(folder.path())
+    :ledger => print(ledger_file.load(ledger_file.find_folder()).listing())
+    :settle(number, finding) => settle(number, finding)
   }
 }
 
 fn check_claim(folder: Path) fails Failure {
   papers = dossier.load(folder)
-  papers.check_time(Clock.now())
   sailed = papers.sailed
+  book = ledger_file.load(ledger_file.find_folder())
+  book.check_unclaimed(sailed.terms.vessel, sailed.terms.voyage)
+  papers.check_time(Clock.now())
   print("{sailed.terms.title()}: {sailed.amount_text()} can be claimed before {sailed.deadline}\n")
+}
+
+fn settle(number: Int, finding: Finding) fails Failure {
+  folder = ledger_file.find_folder()
+  _lock = ledger_file.lock(folder)
+  var book = ledger_file.load(folder)
+  book.settle(number, if finding is :sent { :sent } else { :not_sent }, "settled by hand")
+  ledger_file.save(folder, book)
 }
 
 fn print(text: Str) fails Failure {

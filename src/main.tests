@@ -1,7 +1,8 @@
 // These tests run the real main on a simulated machine.
 import time
 import server/scenarios {
-  CommandResult, checkpoint, move_clock, read_file, remove_file, run_command, write_file,
+  CommandResult, check_all_or_nothing, check_concurrent, checkpoint, move_clock, read_file,
+  remove_file, run_command, write_file,
 }
 
 const example_charter: Str = embed "../example/charter.json"
@@ -23,7 +24,8 @@ fn set_clock(to: Moment) { move_clock(to - Moment.from_ms(checkpoint().at)) }
 
 // Runs a test on a machine that has the example voyage in the folder v.
 fn in_office(scene: fn()) {
-  scenarios.run(main, autostart: false, () => {
+  settings: [Str] = ["DEMURRAGE_LEDGER=books"]
+  scenarios.run(main, autostart: false, settings: settings, files: [("books/.keep", "")], () => {
     set_clock(moment("2027-01-07T09:00:00Z"))
     add_voyage("v")
     scene()
@@ -113,5 +115,60 @@ test "there's no claim for nothing, or for a voyage that isn't over" with scenar
       == stopped(1, "refused: the statement of facts ends in the future, at 2026-12-27 15:08+01:00")
     change_file("v/charter.json", "72", "120")
     expect run_command("check v") == stopped(1, "refused: no demurrage is due")
+  })
+}
+
+const unconfirmed_ledger = """
+  \{"attempts": [\{
+    "vessel": "M/T NORDIC STAR", "voyage": "12-26", "at": "2027-01-05T10:00:00Z",
+    "to": "claims@meridian.example", "amount": 32170.13, "currency": "USD",
+    "message_id": "1@fjord.example", "attachments": [], "outcome": "unconfirmed"
+  }]}
+  """
+
+test "an unconfirmed attempt holds a voyage until it's settled" with scenarios {
+  in_office(() => {
+    write_file("books/ledger.json", unconfirmed_ledger)
+    expect run_command("check v") == stopped(
+      1,
+      "refused: this voyage may have been claimed already. Ask whether the mail relay took "
+        + "<1@fjord.example> on 2027-01-05 10:00 UTC, and then run "
+        + `"demurrage settle 1 sent" or "demurrage settle 1 not-sent"`,
+    )
+
+    (finding, listed, exit_code) = each(("sent", "  sent", 1), ("not-sent", "  not sent", 0))
+    expect run_command("settle 1 {finding}") == CommandResult {}
+    expect run_command("ledger").stdout.ends_with("{listed} (settled by hand)\n")
+    expect run_command("check v").exit_code == exit_code
+  })
+}
+
+test "a ledger that's damaged isn't taken for an empty one" with scenarios {
+  damaged = each("", "\{}", unconfirmed_ledger.first_bytes(60))
+  in_office(() => {
+    write_file("books/ledger.json", damaged)
+    ran = run_command(each("check v", "ledger", "settle 1 sent"))
+    expect ran.exit_code == 2 and ran.stderr.starts_with("demurrage: books/ledger.json is damaged")
+    expect read_file("books/ledger.json") == damaged
+  })
+}
+
+test "a ledger's folder that's missing isn't taken for an empty one" with scenarios {
+  scenarios.run(main, autostart: false, settings: ["DEMURRAGE_LEDGER=bokos"], () => {
+    expect run_command("ledger") == stopped(2, "the ledger's folder bokos isn't there")
+  })
+}
+
+test "of two clerks who settle an attempt at once, one is refused" with scenarios {
+  in_office(() => {
+    write_file("books/ledger.json", unconfirmed_ledger)
+    check_concurrent("settle 1 sent", "settle 1 not-sent", reads: ["ledger"])
+  })
+}
+
+test "whatever fails, an attempt is settled or left as it was" with scenarios {
+  in_office(() => {
+    write_file("books/ledger.json", unconfirmed_ledger)
+    check_all_or_nothing("settle 1 sent", reads: ["ledger"])
   })
 }
