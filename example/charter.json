@@ -4,6 +4,7 @@
   "dated": "2026-11-16",
   "owner": "Fjord Tankers AS",
   "charterer": "Meridian Oil Trading Ltd",
+  "claims_email": "claims@meridian.example",
   "laytime": {
     "allowed_hours": 72,
     "notice_hours": 6,

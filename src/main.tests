@@ -68,6 +68,7 @@ test "a misspelled or impossible term isn't passed over" with scenarios {
     ("USD", "dollars", "currency"),
     ("Nordic Star", `Nordic\nStar`, "vessel"),
     ("90", "0", "days"),
+    ("claims@meridian.example", "a@meridian.example, b@meridian.example", "claims_email"),
   )
   in_office(() => {
     change_file("v/charter.json", original, replacement)

@@ -1,0 +1,79 @@
+// Drafts a claim's cover letter, and puts together the mail.
+import media_type
+import smtp
+import unicode/wrapping
+import ./dossier { Dossier }
+import ./time_bar { Document }
+import ./time_sheet
+
+const time_sheet_name = "demurrage-time-sheet.txt"
+const letter_columns = 72.0
+
+pub fn draft_letter(papers: Dossier) -> Text {
+  sailed = papers.sailed
+  terms = sailed.terms
+  opening = "Discharge was completed on {sailed.statement.discharge_completed()}. The laytime "
+    + "allowed by the charter party dated {terms.dated} was exceeded, and we claim demurrage "
+    + "as follows:"
+
+  """
+    To {terms.charterer}
+
+    {terms.title()}: claim for demurrage
+
+    {wrapping.at_spaces(opening, letter_columns, word => F64(word.char_count())).join("\n")}
+
+    {time_sheet.totals(sailed)}
+    The time sheet and the supporting documents are attached:
+
+    - {time_sheet_name}
+    {papers.documents.map(document => "- {document.name}\n").join("")}
+    Please acknowledge this claim, and arrange payment.
+
+    Yours faithfully,
+    {terms.owner}
+
+    """
+}
+
+pub fn compose(papers: Dossier, sender: smtp.Address, letter: Str, message_id: Str) -> smtp.Mail {
+  claim has_required_documents(result, papers)
+  claim result.attachments.size == papers.documents.size + 1 and result.text == letter
+
+  terms = papers.sailed.terms
+  sheet = Document { name: time_sheet_name, bytes: time_sheet.write(papers.sailed).into_bytes() }
+  smtp.Mail {
+    sender: smtp.Mailbox { name: terms.owner, address: sender },
+    to: [smtp.Mailbox { name: terms.charterer, address: terms.claims_address() }],
+    subject: "Demurrage claim: {terms.title()}, {papers.sailed.amount_text()}",
+    text: letter,
+    attachments: [attach(sheet)] + papers.documents.map(attach),
+    message_id: Text(message_id),
+  }
+}
+
+// For each document that the time-bar clause names, the mail has a file of that name, whole.
+pub spec fn has_required_documents(mail: smtp.Mail, papers: Dossier) -> Bool {
+  every name in papers.sailed.terms.time_bar.documents {
+    any document in papers.documents {
+      document.answers_to(name) and any file in mail.attachments {
+        file.name == document.name and file.bytes == document.bytes
+      }
+    }
+  }
+}
+
+fn attach(document: Document) -> smtp.Attachment {
+  smtp.Attachment { name: document.name, media_type: type_of(document.name), bytes: document.bytes }
+}
+
+// A notice is often a saved e-mail, which can't be attached under its own media type.
+fn type_of(file_name: Str) -> Text {
+  if media_type.from_file_name(file_name) is some(known)
+      and not known.starts_with("message/")
+      and not known.starts_with("multipart/") {
+    return known
+  }
+
+  "application/octet-stream"
+}

@@ -1,0 +1,63 @@
+import json
+import ./charter { Charter }
+import ./facts
+import ./voyage { Voyage }
+
+const example_charter: Str = embed "../example/charter.json"
+const example_facts: Str = embed "../example/facts.csv"
+
+fn example() -> Dossier {
+  sailed = Voyage.new(json.decode<Charter>(example_charter), facts.parse(example_facts))
+  file_names = ["notice-of-readiness.eml", "protest", "pumping-log.jpg", "statement-of-facts.PDF"]
+  Dossier.new(sailed, file_names.map(name => Document { name, bytes: concat(["signed {name}"]) }))
+}
+
+test "the letter gives the figures, and lists what's attached" {
+  expect draft_letter(example()) == """
+    To Meridian Oil Trading Ltd
+
+    MT Nordic Star, voyage 12/26: claim for demurrage
+
+    Discharge was completed on 2026-12-27 14:00+01:00. The laytime allowed
+    by the charter party dated 2026-11-16 was exceeded, and we claim
+    demurrage as follows:
+
+    Laytime used       4d 06h 53m
+    Laytime allowed    3d 00h 00m
+    Time on demurrage  1d 06h 53m (1853 min)
+    Demurrage rate     USD 25,000.00 per day
+    Demurrage due      USD 32,170.13
+
+    The time sheet and the supporting documents are attached:
+
+    - demurrage-time-sheet.txt
+    - notice-of-readiness.eml
+    - protest
+    - pumping-log.jpg
+    - statement-of-facts.PDF
+
+    Please acknowledge this claim, and arrange payment.
+
+    Yours faithfully,
+    Fjord Tankers AS
+
+    """
+}
+
+test "the mail has the time sheet and every document, named in the clause or not" {
+  papers = example()
+  sender = smtp.Address.parse("clerk@fjord.example") else panic("that's an address")
+  mail = compose(papers, sender, "Please pay.", "1@fjord.example")
+
+  mail.validate()
+  expect mail.subject == "Demurrage claim: MT Nordic Star, voyage 12/26, USD 32,170.13"
+  expect mail.to.map(mailbox => "{mailbox.address.as_str()}") == ["claims@meridian.example"]
+  expect mail.attachments[0].bytes == time_sheet.write(papers.sailed).bytes
+  expect mail.attachments.map(file => "{file.name} {file.media_type}") == [
+    "demurrage-time-sheet.txt text/plain",
+    "notice-of-readiness.eml application/octet-stream",
+    "protest application/octet-stream",
+    "pumping-log.jpg image/jpeg",
+    "statement-of-facts.PDF application/pdf",
+  ]
+}
