@@ -2,18 +2,25 @@
 import cli
 import io
 import system
+import ./dispatch
 import ./dossier
 import ./failure { Failure, unusable }
 import ./ledger_file
+import ./message
+import ./post
 import ./time_sheet
 import ./voyage
 
-// Works out demurrage claims from voyage folders.
+// Nothing is mailed except by the function that checks the rules and keeps the ledger.
+claim never uses network except [dispatch.send]
+
+// Works out and mails demurrage claims from voyage folders.
 data Options { command: Command }
 
 type Command =
   | sheet(voyage: cli.File)                // print a voyage's time sheet
   | check(voyage: cli.File)                // say whether its claim could be sent now
+  | send(voyage: cli.File)                 // mail its claim
   | ledger                                 // list the attempts to send a claim
   | settle(number: Int, outcome: Finding)  // record an unconfirmed attempt as sent or not-sent
 
@@ -25,6 +32,7 @@ fn run(command: Command) fails Failure {
   match command {
     :sheet(folder) => print(time_sheet.write(voyage.load(folder.path())))
     :check(folder) => check_claim(folder.path())
+    :send(folder) => send_claim(folder.path())
     :ledger => print(ledger_file.load(ledger_file.find_folder()).listing())
     :settle(number, finding) => settle(number, finding)
   }
@@ -33,10 +41,18 @@ fn run(command: Command) fails Failure {
 fn check_claim(folder: Path) fails Failure {
   papers = dossier.load(folder)
   sailed = papers.sailed
-  book = ledger_file.load(ledger_file.find_folder())
-  book.check_unclaimed(sailed.terms.vessel, sailed.terms.voyage)
-  papers.check_time(Clock.now())
+  dispatch.check_ready(papers, ledger_file.load(ledger_file.find_folder()))
   print("{sailed.terms.title()}: {sailed.amount_text()} can be claimed before {sailed.deadline}\n")
+}
+
+fn send_claim(folder: Path) fails Failure {
+  papers = dossier.load(folder)
+  ledger_folder = ledger_file.find_folder()
+  dispatch.check_ready(papers, ledger_file.load(ledger_folder))
+  office = post.Office.from_settings()
+
+  number = dispatch.send(papers, message.draft_letter(papers), office, ledger_folder)
+  print("Sent to {papers.sailed.terms.claims_email}, and recorded as attempt {number}.\n")
 }
 
 fn settle(number: Int, finding: Finding) fails Failure {

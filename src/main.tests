@@ -1,9 +1,13 @@
 // These tests run the real main on a simulated machine.
+import json
+import tasks
 import time
 import server/scenarios {
-  CommandResult, check_all_or_nothing, check_concurrent, checkpoint, move_clock, read_file,
-  remove_file, run_command, write_file,
+  Checkpoint, CommandResult, OutgoingCall, check_all_or_nothing, check_concurrent, checkpoint,
+  mail_relay_address, power_loss, set_disk_fault, set_peer, move_clock, read_file, remove_file,
+  run_command, write_file,
 }
+import ./ledger { Ledger, Outcome }
 
 const example_charter: Str = embed "../example/charter.json"
 const example_facts: Str = embed "../example/facts.csv"
@@ -24,7 +28,11 @@ fn set_clock(to: Moment) { move_clock(to - Moment.from_ms(checkpoint().at)) }
 
 // Runs a test on a machine that has the example voyage in the folder v.
 fn in_office(scene: fn()) {
-  settings: [Str] = ["DEMURRAGE_LEDGER=books"]
+  settings: [Str] = [
+    "DEMURRAGE_LEDGER=books",
+    "DEMURRAGE_FROM=clerk@fjord.example",
+    "SMTP={mail_relay_address("smtp")}",
+  ]
   scenarios.run(main, autostart: false, settings: settings, files: [("books/.keep", "")], () => {
     set_clock(moment("2027-01-07T09:00:00Z"))
     add_voyage("v")
@@ -171,5 +179,143 @@ test "whatever fails, an attempt is settled or left as it was" with scenarios {
   in_office(() => {
     write_file("books/ledger.json", unconfirmed_ledger)
     check_all_or_nothing("settle 1 sent", reads: ["ledger"])
+  })
+}
+
+fn send(folder: Str = "v") -> CommandResult { run_command("send {folder}") }
+
+fn mails() -> List<OutgoingCall> { Checkpoint {}.outgoing_calls("MAIL") }
+
+fn outcomes() -> List<Outcome> {
+  saved = read_file("books/ledger.json") else return []
+  json.decode<Ledger>(saved).attempts.map(attempt => attempt.outcome)
+}
+
+test "a claim is mailed once, even from a copy of its folder" with scenarios {
+  in_office(() => {
+    expect send().stdout.ends_with("Sent to claims@meridian.example, and recorded as attempt 1.\n")
+    [sent] = mails() else panic("there's one mail")
+    expect sent.header("subject") == "Demurrage claim: MT Nordic Star, voyage 12/26, USD 32,170.13"
+    expect sent.text.starts_with("MAIL claims@meridian.example from clerk@fjord.example")
+
+    add_voyage("copy")
+    change_file("copy/charter.json", "MT Nordic Star", "M/T NORDIC STAR")
+    expect send(each("v", "copy"))
+      == stopped(1, "refused: this voyage was already claimed on 2027-01-07 09:00 UTC (attempt 1)")
+    expect mails().size == 1 and outcomes() == [:sent]
+
+    change_file("copy/charter.json", "12/26", "13/26")
+    expect send("copy").exit_code == 0
+    expect mails().size == 2 and outcomes() == [:sent, :sent]
+  })
+}
+
+test "the attempt is written and synced before the message data goes out" with scenarios {
+  in_office(() => {
+    expect send().exit_code == 0
+    expect Net.write.calls.any(call => call.args.bytes.contains("Subject: Demurrage claim"))
+    expect before Net.write(_, bytes) {
+      if bytes.contains("Subject: Demurrage claim") {
+        Disk.write_at.calls.any(call => call.args.data.contains(`"outcome": "unconfirmed"`))
+          and Disk.publish returned :done
+          and after Disk.publish returned _ { Disk.sync_yielding returned :done }
+      }
+    }
+  })
+}
+
+test "a claim that's late, incomplete or can't be recorded never reaches the relay" with scenarios {
+  in_office(() => {
+    obstacle = each("late", "incomplete", "disk full")
+    if obstacle == "late" { set_clock(moment(deadline)) }
+    if obstacle == "incomplete" { remove_file("v/documents/pumping-log.txt") }
+    if obstacle == "disk full" { set_disk_fault(:full) }
+
+    expect send().exit_code == if obstacle == "disk full" { 2 } else { 1 }
+    expect Net.write never called
+    expect outcomes() == []
+  })
+}
+
+test "a mail is withheld if the deadline passes after its attempt is recorded" with scenarios {
+  in_office(() => {
+    write_file("books/ledger.lock", "")
+    set_disk_fault(:slow(2s))
+    set_clock(moment(deadline) - 3s)  // Saving the attempt takes two syncs.
+    expect send().stderr.ends_with("passed while the mail was going out, so it was withheld\n")
+    expect mails() == [] and outcomes() == [:not_sent]
+  })
+}
+
+test "a claim that the relay didn't take can be sent again" with scenarios {
+  in_office(() => {
+    set_peer("smtp", each(:down, :status(451), :status(550)))
+    failed = send()
+    expect failed.exit_code == 3 and outcomes() == [:not_sent]
+
+    set_peer("smtp", :ok)
+    expect send().exit_code == 0 and outcomes() == [:not_sent, :sent]
+  })
+}
+
+test "a claim that the relay never confirmed isn't sent again until it's settled" with scenarios {
+  in_office(() => {
+    set_peer("smtp", :slow(20m))
+    expect send().exit_code == 4 and outcomes() == [:unconfirmed]
+
+    set_peer("smtp", :ok)
+    expect send().stderr.contains(mails()[0].header("message-id"))
+    expect mails().size == 1
+
+    expect run_command("settle 1 not-sent").exit_code == 0
+    expect send().exit_code == 0 and outcomes() == [:not_sent, :sent]
+  })
+}
+
+test "whatever fails, a claim ends up mailed once, and the ledger knows" with scenarios {
+  in_office(() => {
+    first = simulate(() => send())
+    expect if first.exit_code == 0 { outcomes() == [:sent] }
+    expect send().exit_code is 0 | 1
+
+    // This may undo an attempt whose save failed, but never one that was mailed.
+    power_loss()
+    claims = outcomes().filter(outcome => outcome is not :not_sent)
+    expect mails().size <= claims.size <= 1
+    expect if claims == [:sent] { mails().size == 1 }
+
+    // The clerk asks the relay, settles the attempt and tries again.
+    if claims == [:unconfirmed] {
+      finding = if mails().is_empty() { "not-sent" } else { "sent" }
+      expect run_command("settle {outcomes().size} {finding}").exit_code == 0
+    }
+
+    was_mailed = mails().size == 1
+    expect send().exit_code == if was_mailed { 1 } else { 0 }
+    expect mails().size == 1
+  })
+}
+
+test "clerks who send at the same time mail each voyage once" with scenarios {
+  in_office(() => {
+    add_voyage("copy")
+    add_voyage("next")
+    change_file("next/charter.json", "12/26", "13/26")
+    folders = ["v", "copy", "next"]
+    runs = simulate(only: [], () => tasks.map_index(3, index => send(folders[index])))
+
+    expect runs.map(ran => ran.exit_code).sorted() == [0, 0, 1]
+    expect mails().size == 2 and outcomes() == [:sent, :sent]
+  })
+}
+
+test "a relay that only prints mail is refused" with scenarios {
+  settings: [Str] = ["DEMURRAGE_LEDGER=v", "DEMURRAGE_FROM=clerk@fjord.example", "SMTP=log"]
+  scenarios.run(main, autostart: false, settings: settings, () => {
+    set_clock(moment("2027-01-07T09:00:00Z"))
+    add_voyage("v")
+    ran = send()
+    expect ran.exit_code == 2 and ran.stderr.contains("SMTP")
+    expect read_file("v/ledger.json") is none
   })
 }

@@ -1,0 +1,102 @@
+// Sends a claim at most once, by recording each attempt before it's made.
+import smtp
+import time
+import ./dossier { Dossier }
+import ./failure { Failure }
+import ./ledger { Attempt, Ledger }
+import ./ledger_file
+import ./message
+import ./post { Delivery, Office }
+import ./time_bar
+
+// Fails unless the claim could be sent now.
+pub fn check_ready(papers: Dossier, book: Ledger) fails Failure {
+  book.check_unclaimed(papers.sailed.terms.vessel, papers.sailed.terms.voyage)
+  papers.check_time(Clock.now())
+}
+
+// Returns the number of the attempt, if the relay accepted the mail and the ledger says so.
+pub fn send(papers: Dossier, letter: Str, office: Office, ledger_folder: Path) -> Int
+    fails Failure {
+  spec terms = papers.sailed.terms
+
+  claim Office.deliver.calls.size <= 1
+  claim before Office.deliver(_, email, _) { message.has_required_documents(email, papers) }
+  claim before Office.deliver(_, _, deadline) {
+    deadline == papers.sailed.deadline
+      and last Clock.now returned now
+      and time_bar.is_in_time(now, deadline)
+  }
+
+  // The ledger had no claim for the voyage, and has been saved with this attempt added to it.
+  claim before Office.deliver(_, _, _) {
+    last ledger_file.load returned was
+      and not was.has_claimed(terms.vessel, terms.voyage)
+      and any ledger_file.save(_, saved) returned _ {
+        saved.attempts.starts_with(was.attempts) and saved.has_claimed(terms.vessel, terms.voyage)
+      }
+  }
+
+  message_id = office.new_message_id()
+  email = message.compose(papers, office.sender, letter, message_id)
+
+  // The lock is held until the outcome is saved, so nobody can settle an attempt that's under way.
+  _lock = ledger_file.lock(ledger_folder)
+  var book = ledger_file.load(ledger_folder)
+  now = Clock.now()
+  papers.check_time(now)
+  attempt = new_attempt(papers, email, message_id, now)
+  number = book.record(attempt)
+  ledger_file.save(ledger_folder, book) catch e {
+    fail failure.unusable(
+      "nothing was sent, since the attempt couldn't be recorded: {e.message}. "
+        + "If the ledger lists it anyway, settle it as not-sent"
+    )
+  }
+
+  match office.deliver(email, papers.sailed.deadline) {
+    :sent => conclude(ledger_folder, book, number, :sent, "")
+    :too_late => {
+      conclude(ledger_folder, book, number, :not_sent, "the deadline passed")
+      fail failure.refused("the deadline passed while the mail was going out, so it was withheld")
+    }
+    :not_sent(reason) => {
+      conclude(ledger_folder, book, number, :not_sent, reason)
+      fail Failure { kind: :not_sent, message: "the claim wasn't sent: {reason}" }
+    }
+    :unknown(reason) => fail Failure {
+      kind: :unconfirmed,
+      message: "the claim may have been sent: {reason}. {attempt.how_to_settle(number)}",
+    }
+  }
+
+  number
+}
+
+fn new_attempt(papers: Dossier, email: smtp.Mail, message_id: Str, now: Moment) -> Attempt {
+  terms = papers.sailed.terms
+  Attempt {
+    vessel: terms.vessel,
+    voyage: terms.voyage,
+    at: time.Timestamp.of(now),
+    to: terms.claims_email,
+    amount: papers.sailed.amount,
+    currency: terms.demurrage_rate.currency,
+    message_id,
+    attachments: email.attachments.map(file => file.name),
+    outcome: :unconfirmed,
+  }
+}
+
+// Saves an outcome that's known. If that fails, the clerk is told how to record it.
+fn conclude(folder: Path, take book: Ledger, number: Int, outcome: ledger.Outcome, note: Str)
+    fails Failure {
+  book.settle(number, outcome, note)
+  ledger_file.save(folder, book) catch e {
+    fail Failure {
+      kind: :unconfirmed,
+      message: "the claim was {outcome.label}, but the ledger couldn't be told: {e.message}. "
+        + "Run \"demurrage settle {number} {outcome.name.replace("_", "-")}\"",
+    }
+  }
+}
