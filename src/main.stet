@@ -2,17 +2,20 @@
 import cli
 import io
 import system
+import user
 import ./dispatch
 import ./dossier
 import ./failure { Failure, unusable }
 import ./ledger_file
 import ./message
 import ./post
+import ./review
 import ./time_sheet
 import ./voyage
 
-// Nothing is mailed except by the function that checks the rules and keeps the ledger.
-claim never uses network except [dispatch.send]
+// Nothing is mailed except by the function that checks the rules and keeps the ledger. Starting the
+// editor is excepted because a child's streams count as connections.
+claim never uses network except [dispatch.send, user.any_editor]
 
 // Works out and mails demurrage claims from voyage folders.
 data Options { command: Command }
@@ -20,7 +23,7 @@ data Options { command: Command }
 type Command =
   | sheet(voyage: cli.File)                // print a voyage's time sheet
   | check(voyage: cli.File)                // say whether its claim could be sent now
-  | send(voyage: cli.File)                 // mail its claim
+  | send(voyage: cli.File)                 // review its cover letter, and mail its claim
   | ledger                                 // list the attempts to send a claim
   | settle(number: Int, outcome: Finding)  // record an unconfirmed attempt as sent or not-sent
 
@@ -46,12 +49,26 @@ fn check_claim(folder: Path) fails Failure {
 }
 
 fn send_claim(folder: Path) fails Failure {
+  claim before dispatch.send(_, letter, _, _) {
+    last review.edit_letter returned edited and edited == letter and review.approve returned _
+  }
+
+  // Whatever can be refused now is refused before the clerk spends time on the letter.
   papers = dossier.load(folder)
   ledger_folder = ledger_file.find_folder()
   dispatch.check_ready(papers, ledger_file.load(ledger_folder))
   office = post.Office.from_settings()
 
-  number = dispatch.send(papers, message.draft_letter(papers), office, ledger_folder)
+  draft = message.draft_letter(papers)
+  letter = review.edit_letter(draft)
+  number = {
+    review.approve(papers, letter)
+    dispatch.send(papers, letter, office, ledger_folder)
+  } catch e {
+    if letter == draft { fail e }
+    fail Failure { ..e, message: "{e.message}. {review.keep_letter(letter)}" }
+  }
+
   print("Sent to {papers.sailed.terms.claims_email}, and recorded as attempt {number}.\n")
 }
 

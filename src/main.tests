@@ -1,11 +1,12 @@
 // These tests run the real main on a simulated machine.
+import io
 import json
 import tasks
 import time
 import server/scenarios {
-  Checkpoint, CommandResult, OutgoingCall, check_all_or_nothing, check_concurrent, checkpoint,
-  mail_relay_address, power_loss, set_disk_fault, set_peer, move_clock, read_file, remove_file,
-  run_command, write_file,
+  Checkpoint, CommandResult, OutgoingCall, becomes_true, check_all_or_nothing, check_concurrent,
+  checkpoint, mail_relay_address, power_loss, set_disk_fault, set_peer, start_command, wait,
+  move_clock, read_file, remove_file, run_command, write_file,
 }
 import ./ledger { Ledger, Outcome }
 
@@ -26,18 +27,47 @@ fn moment(text: Str) -> Moment { time.parse(text) else panic("that's a time") }
 
 fn set_clock(to: Moment) { move_clock(to - Moment.from_ms(checkpoint().at)) }
 
+// What the clerk does in the editor. An empty `original` stands for the whole letter.
+data Edit is json.Json { original: Text, replacement: Text, minutes: u8 = 0, exit_code: u8 = 0 }
+
+fn plan_edit(planned: Edit) { write_file("edit.json", json.encode(planned)) }
+
+// Stands in for the shell that runs the editor, which finds the letter's file in APP_FILE.
+fn editor() -> u8 {
+  planned = json.try_decode<Edit>(read_file("edit.json") else return 0) else panic("it's an Edit")
+  path = Env.get("APP_FILE") else panic("the editor is given a file")
+  letter = read_file(path) else panic("the letter is there")
+  edited = if planned.original.is_empty() {
+    planned.replacement
+  } else {
+    letter.replace(planned.original, planned.replacement)
+  }
+
+  _ = tasks.sleep(1m * planned.minutes)
+  io.save("{path}", edited) catch _ { panic("the letter can be saved") }
+  planned.exit_code
+}
+
 // Runs a test on a machine that has the example voyage in the folder v.
 fn in_office(scene: fn()) {
   settings: [Str] = [
     "DEMURRAGE_LEDGER=books",
     "DEMURRAGE_FROM=clerk@fjord.example",
+    "EDITOR=ed",
     "SMTP={mail_relay_address("smtp")}",
   ]
-  scenarios.run(main, autostart: false, settings: settings, files: [("books/.keep", "")], () => {
-    set_clock(moment("2027-01-07T09:00:00Z"))
-    add_voyage("v")
-    scene()
-  })
+  scenarios.run(
+    main,
+    autostart: false,
+    settings: settings,
+    files: [("books/.keep", ""), ("/tmp/.keep", "")],
+    other_programs: _ => editor(),
+    () => {
+      set_clock(moment("2027-01-07T09:00:00Z"))
+      add_voyage("v")
+      scene()
+    },
+  )
 }
 
 fn change_file(path: Str, original: Str, replacement: Str) {
@@ -182,7 +212,7 @@ test "whatever fails, an attempt is settled or left as it was" with scenarios {
   })
 }
 
-fn send(folder: Str = "v") -> CommandResult { run_command("send {folder}") }
+fn send(folder: Str = "v") -> CommandResult { run_command("send {folder}", input: "y\n") }
 
 fn mails() -> List<OutgoingCall> { Checkpoint {}.outgoing_calls("MAIL") }
 
@@ -239,10 +269,13 @@ test "a claim that's late, incomplete or can't be recorded never reaches the rel
 
 test "a mail is withheld if the deadline passes after its attempt is recorded" with scenarios {
   in_office(() => {
-    write_file("books/ledger.lock", "")
-    set_disk_fault(:slow(2s))
-    set_clock(moment(deadline) - 3s)  // Saving the attempt takes two syncs.
-    expect send().stderr.ends_with("passed while the mail was going out, so it was withheld\n")
+    set_disk_fault(:slow(2s))  // This holds the command up just after the attempt is written.
+    sending = start_command("send v", piped_input: "y\n")
+    expect becomes_true(1m, () => outcomes() == [:unconfirmed])
+    set_clock(moment(deadline))
+
+    expect sending.wait_for_exit(1m) == 1
+    expect sending.stderr().ends_with("passed while the mail was going out, so it was withheld\n")
     expect mails() == [] and outcomes() == [:not_sent]
   })
 }
@@ -317,5 +350,72 @@ test "a relay that only prints mail is refused" with scenarios {
     ran = send()
     expect ran.exit_code == 2 and ran.stderr.contains("SMTP")
     expect read_file("v/ledger.json") is none
+  })
+}
+
+// Returns the letter that a command which stopped says it has kept.
+fn kept_letter(ran: CommandResult) -> Text {
+  (_, some(path)) = ran.stderr.cut_text(". Your letter is in ") else panic("it says where")
+  read_file(path.trim()) else panic("the letter is there")
+}
+
+test "the letter goes out as the clerk edited it" with scenarios {
+  in_office(() => {
+    plan_edit(Edit { original: "Yours faithfully,", replacement: ".\nMed vennlig hilsen, Åse" })
+    expect send().stdout.lines() == [
+      "Claim      MT Nordic Star, voyage 12/26, USD 32,170.13",
+      "To         claims@meridian.example",
+      "Documents  charter-party.txt, notice-of-readiness.txt, pumping-log.txt, statement-of-facts.txt",
+      "Deadline   2027-03-27 14:00+01:00",
+      "Send this claim? [y/N] Sent to claims@meridian.example, and recorded as attempt 1.",
+    ]
+    expect mails()[0].body.contains("payment.\n\n.\nMed vennlig hilsen, Åse\nFjord Tankers AS")
+  })
+}
+
+test "nothing is sent or recorded without the clerk's yes" with scenarios {
+  in_office(() => {
+    ran = run_command("send v", input: each("", "\n", "n\n", "yes, but not yet\n"))
+    expect (ran.exit_code, ran.stderr)
+      == (1, "demurrage: nothing was sent: the answer wasn't yes\n")
+    expect mails() == [] and outcomes() == []
+  })
+}
+
+test "an emptied letter calls the claim off" with scenarios {
+  in_office(() => {
+    plan_edit(Edit { original: "", replacement: " \n" })
+    expect send() == stopped(1, "nothing was sent: the letter is empty")
+    expect mails() == [] and outcomes() == []
+  })
+}
+
+test "an edit that stops the claim isn't lost" with scenarios {
+  (planned, reason) = each(
+    (Edit { original: "Yours", replacement: "Ours", exit_code: 1 }, "the editor failed"),
+    (Edit { original: "32,170.13", replacement: "35,000.00" }, "state the amount as USD 32,170.13"),
+    (Edit { original: "Yours", replacement: "Ours", minutes: 11 }, "has been time-barred"),
+  )
+  in_office(() => {
+    set_clock(moment(deadline) - 10m)
+    plan_edit(planned)
+    ran = send()
+    expect ran.exit_code == 1 and ran.stderr.contains(reason)
+    expect kept_letter(ran).contains(planned.replacement)
+    expect mails() == [] and outcomes() == []
+  })
+}
+
+test "a claim that was sent while another clerk was editing it isn't sent again" with scenarios {
+  in_office(() => {
+    plan_edit(Edit { original: "Yours", replacement: "Ours", minutes: 5 })
+    slow = start_command("send v")
+    wait(1m)
+    remove_file("edit.json")
+    expect send().exit_code == 0
+
+    slow.type_text("y\n")
+    expect slow.wait_for_exit(10m) == 1 and slow.stderr().contains("already claimed")
+    expect mails().size == 1
   })
 }

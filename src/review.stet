@@ -1,0 +1,68 @@
+// Lets the clerk edit the cover letter, and have the last word on sending it.
+import codec
+import io
+import unicode
+import user
+import ./dossier { Dossier }
+import ./failure { Failure, unusable }
+
+const max_answer_bytes = 1024
+
+pub fn edit_letter(draft: Str) -> Text fails Failure {
+  edited = user.any_editor(draft, io.temp_folder(), ".txt") catch e {
+    fail unusable("the letter couldn't be edited: {e.unquoted()}")
+  }
+
+  match edited {
+    :saved(letter) => if letter.is_blank() {
+      fail called_off("the letter is empty")
+    } else {
+      letter
+    }
+    :no_editor => fail unusable("set VISUAL or EDITOR to the editor for reviewing the letter")
+    :failed(_) => fail called_off("the editor failed or was aborted")
+    :draft_left(path, _) => {
+      fail called_off("the editor failed or was aborted. Your letter is in {path.display()}")
+    }
+  }
+}
+
+// Some editors return at once, before the clerk has read anything. So closing one isn't consent.
+pub fn approve(papers: Dossier, letter: Str) fails Failure {
+  sailed = papers.sailed
+  if not letter.contains(sailed.amount_text()) {
+    fail failure.refused("the letter has to state the amount as {sailed.amount_text()}")
+  }
+
+  summary = unicode.format_table(
+    [
+      ["Claim", "{sailed.terms.title()}, {sailed.amount_text()}"],
+      ["To", sailed.terms.claims_email],
+      ["Documents", papers.documents.map(document => document.name).join(", ")],
+      ["Deadline", "{sailed.deadline}"],
+    ],
+    [],
+  )
+  if not ask("{summary}Send this claim? [y/N] ") { fail called_off("the answer wasn't yes") }
+}
+
+// Saves a letter that the clerk worked on but that didn't go, and returns a sentence saying where.
+pub fn keep_letter(letter: Str) -> Text {
+  path: Path = "{io.temp_folder()}/demurrage-letter-{codec.hex(Random.bytes(8))}.txt"
+  io.save_private(path, letter) catch e { return "Your letter couldn't be kept: {e.unquoted()}" }
+  "Your letter is in {path.display()}"
+}
+
+fn ask(question: Str) -> Bool fails Failure {
+  {
+    io.write_stdout(question)
+    answer = io.read_stdin_line(max_answer_bytes) else return false
+    answer.trim().equals_no_case_ascii("y") or answer.trim().equals_no_case_ascii("yes")
+  } catch e {
+    fail unusable("the question couldn't be asked: {e.text()}")
+  }
+}
+
+fn called_off(reason: Str) -> Failure {
+  Failure { kind: :called_off, message: "nothing was sent: {reason}" }
+}
