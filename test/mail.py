@@ -1,0 +1,130 @@
+#!/usr/bin/env python3
+"""Sends claims with the built program, a real editor and a relay on the loopback address."""
+import csv
+import datetime
+import email
+import email.policy
+import json
+import os
+import shutil
+import socket
+import subprocess
+import threading
+from pathlib import Path
+
+PROGRAM = os.environ["PROGRAM"]
+PORT = int(os.environ["PORT"])
+EXAMPLE = Path(__file__).resolve().parent.parent / "example"
+LEDGER = Path("books/ledger.json")
+ENVIRONMENT = {
+    "PATH": os.environ["PATH"],
+    "TMPDIR": os.getcwd(),
+    "DEMURRAGE_LEDGER": "books",
+    "DEMURRAGE_FROM": "clerk@fjord.example",
+    "SMTP": f"127.0.0.1:{PORT}",
+    "EDITOR": "echo 'P.S. Reviewed.' >>",
+}
+
+listener = socket.create_server(("127.0.0.1", PORT))
+listener.settimeout(60)
+
+
+def last_outcome():
+    return json.loads(LEDGER.read_text())["attempts"][-1]["outcome"]
+
+
+def relay_one_mail(final_reply, seen):
+    """Takes one mail. With no final reply, it hangs up once it has all of it."""
+    connection, _ = listener.accept()
+    connection.settimeout(60)
+    with connection, connection.makefile("rb") as lines:
+        seen["outcome on connecting"] = last_outcome()
+        connection.sendall(b"220 relay\r\n")
+        while lines.readline() not in (b"DATA\r\n", b""):
+            connection.sendall(b"250 ok\r\n")
+        connection.sendall(b"354 go on\r\n")
+        data = []
+        while (line := lines.readline()) not in (b".\r\n", b""):
+            data.append(line.removeprefix(b"."))
+        seen["data"] = b"".join(data)
+        if final_reply:
+            connection.sendall(final_reply + b"\r\n")
+
+
+def run(exit_code, *arguments):
+    ran = subprocess.run(
+        [PROGRAM, *arguments], env=ENVIRONMENT, input=b"y\n", capture_output=True, timeout=100
+    )
+    assert ran.returncode == exit_code, (arguments, ran.returncode, ran.stderr)
+    return ran.stdout
+
+
+def send(folder, final_reply, exit_code, outcome):
+    seen = {}
+    relay = threading.Thread(target=relay_one_mail, args=(final_reply, seen), daemon=True)
+    relay.start()
+    run(exit_code, "send", folder)
+    relay.join()
+    assert seen["outcome on connecting"] == "unconfirmed"
+    assert last_outcome() == outcome
+
+    mail = email.message_from_bytes(seen["data"], policy=email.policy.default)
+    assert mail.get_body().get_content().rstrip().endswith("P.S. Reviewed.")
+    attached = {part.get_filename(): part.get_payload(decode=True) for part in mail.iter_attachments()}
+    expected = {path.name: path.read_bytes() for path in Path(folder, "documents").iterdir()}
+    assert attached == {"demurrage-time-sheet.txt": run(0, "sheet", folder), **expected}
+
+
+def make_voyage(folder):
+    """Copies the example, moved in time so that discharge was completed ten days ago."""
+    shutil.copytree(EXAMPLE, folder)
+    charter = Path(folder, "charter.json")
+    charter.write_text(charter.read_text().replace("12/26", folder))
+
+    shift = datetime.date.today() - datetime.date(2026, 12, 27) - datetime.timedelta(days=10)
+    facts = Path(folder, "facts.csv")
+    header, *rows = csv.reader(facts.read_text().splitlines())
+    for row in rows:
+        row[2:] = [f"{datetime.date.fromisoformat(at[:10]) + shift}{at[10:]}" if at else "" for at in row[2:]]
+    facts.write_text("".join(",".join(row) + "\n" for row in [header, *rows]))
+    return rows
+
+
+os.mkdir("books")
+
+# A mail that the relay turns down at the very end can be sent again, but only until it's taken.
+make_voyage("a1")
+Path("a1/documents/protest på kaia.pdf").write_bytes(bytes(range(256)) + b"\r\n.\r\n")
+send("a1", b"451 try later", 3, "not_sent")
+send("a1", b"554 it looks like spam", 3, "not_sent")
+send("a1", b"250 taken", 0, "sent")
+run(1, "send", "a1")
+
+# A relay that hangs up, or whose answer makes no sense, may have delivered it.
+for folder, final_reply in [("b1", None), ("b2", b"pardon?")]:
+    make_voyage(folder)
+    send(folder, final_reply, 4, "unconfirmed")
+    run(1, "send", folder)
+
+# Any reply that begins with 2 is a success (RFC 5321, 4.2), even one that isn't defined.
+make_voyage("b3")
+send("b3", b"299 odd", 0, "sent")
+run(1, "send", "b3")
+
+# Far more than any office has: 20,000 earlier claims, 3,000 delays and 30 MB of scans.
+book = json.loads(LEDGER.read_text())
+book["attempts"] += [{**book["attempts"][2], "voyage": f"old {number}"} for number in range(20_000)]
+LEDGER.write_text(json.dumps(book))
+
+rows = make_voyage("large")
+start = datetime.datetime.fromisoformat(rows[0][2])
+with open("large/facts.csv", "a") as facts:
+    for minute in range(3_000):
+        at = start + datetime.timedelta(minutes=minute)
+        cause = "awaiting cargo" if minute % 3 else "bad weather"
+        facts.write(f"Ras Tanura,{cause},{at},{at + datetime.timedelta(minutes=1)}\n")
+Path("large/documents/scans.pdf").write_bytes(os.urandom(30_000_000))
+send("large", b"250 taken", 0, "sent")
+assert len(run(0, "ledger").splitlines()) == 1 + 6 + 20_000 + 1
+run(0, "settle", "4", "not-sent")
+run(0, "check", "b1")
