@@ -1,5 +1,4 @@
 // Drafts a claim's cover letter, and puts together the mail.
-import media_type
 import smtp
 import unicode/wrapping
 import ./dossier { Dossier }
@@ -64,16 +63,21 @@ pub spec fn has_required_documents(mail: smtp.Mail, papers: Dossier) -> Bool {
 }
 
 fn attach(document: Document) -> smtp.Attachment {
-  smtp.Attachment { name: document.name, media_type: type_of(document.name), bytes: document.bytes }
+  (_, extension) = document.name.cut_last('.')
+  smtp.Attachment {
+    name: document.name,
+    media_type: media_type((extension else "").lower_ascii()),
+    bytes: document.bytes,
+  }
 }
 
-// A notice is often a saved e-mail, which can't be attached under its own media type.
-fn type_of(file_name: Str) -> Text {
-  if media_type.from_file_name(file_name) is some(known)
-      and not known.starts_with("message/")
-      and not known.starts_with("multipart/") {
-    return known
-  }
-
-  "application/octet-stream"
+// A saved e-mail isn't listed, since it can't be attached under its own media type.
+table media_type(extension: Str) -> Str {
+  "pdf"           => "application/pdf"
+  "jpg" or "jpeg" => "image/jpeg"
+  "png"           => "image/png"
+  "tif" or "tiff" => "image/tiff"
+  "txt"           => "text/plain"
+  "csv"           => "text/csv"
+  else            => "application/octet-stream"
 }
