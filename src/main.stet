@@ -81,7 +81,7 @@ fn settle(number: Int, finding: Finding) fails Failure {
 }
 
 fn print(text: Str) fails Failure {
-  io.write_stdout(text) catch e { fail unusable("the output is incomplete: {e.text()}") }
+  io.with_stdout(add => add(text)) catch e { fail unusable("the output is incomplete: {e.text()}") }
 }
 
 fn main() -> u8 {

@@ -419,3 +419,11 @@ test "a claim that was sent while another clerk was editing it isn't sent again"
     expect mails().size == 1
   })
 }
+
+test "a reader that goes away ends the tool quietly" with scenarios {
+  in_office(() => {
+    printing = start_command("sheet v")
+    printing.close_output()
+    expect printing.wait_for_exit(1m) == 141 and printing.stderr() == ""
+  })
+}
