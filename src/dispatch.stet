@@ -20,6 +20,7 @@ pub fn send(papers: Dossier, letter: Str, office: Office, ledger_folder: Path) -
     fails Failure {
   spec terms = papers.sailed.terms
 
+  claim never uses network except [Office.deliver]
   claim Office.deliver.calls.size <= 1
   claim before Office.deliver(_, email, _) { message.has_required_documents(email, papers) }
   claim before Office.deliver(_, _, deadline) {

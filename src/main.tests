@@ -5,8 +5,8 @@ import tasks
 import time
 import server/scenarios {
   Checkpoint, CommandResult, OutgoingCall, becomes_true, check_all_or_nothing, check_concurrent,
-  checkpoint, mail_relay_address, power_loss, set_disk_fault, set_peer, start_command, wait,
-  move_clock, read_file, remove_file, run_command, write_file,
+  checkpoint, mail_relay_address, power_loss, set_certificate_problem, set_disk_fault, set_peer,
+  start_command, wait, move_clock, read_file, remove_file, run_command, write_file,
 }
 import ./ledger { Ledger, Outcome }
 
@@ -49,7 +49,7 @@ fn editor() -> u8 {
 }
 
 // Runs a test on a machine that has the example voyage in the folder v.
-fn in_office(scene: fn()) {
+fn in_office(more_settings: [Str] = [], scene: fn()) {
   settings: [Str] = [
     "DEMURRAGE_LEDGER=books",
     "DEMURRAGE_FROM=clerk@fjord.example",
@@ -59,7 +59,7 @@ fn in_office(scene: fn()) {
   scenarios.run(
     main,
     autostart: false,
-    settings: settings,
+    settings: settings + more_settings,
     files: [("books/.keep", ""), ("/tmp/.keep", "")],
     other_programs: _ => editor(),
     () => {
@@ -425,5 +425,17 @@ test "a reader that goes away ends the tool quietly" with scenarios {
     printing = start_command("sheet v")
     printing.close_output()
     expect printing.wait_for_exit(1m) == 141 and printing.stderr() == ""
+  })
+}
+
+test "a login goes only over TLS, to a relay whose certificate is good" with scenarios {
+  (host, _) = mail_relay_address("smtp").cut_last(':')
+  in_office(["SMTP_LOGIN=clerk:secret@{host}"], () => {
+    set_certificate_problem("smtp", :wrong_host)
+    expect send().exit_code == 3 and mails() == []
+    expect not Net.write.calls.any(call => call.args.bytes.starts_with("AUTH"))
+
+    set_certificate_problem("smtp", none)
+    expect send().exit_code == 0 and outcomes() == [:not_sent, :sent]
   })
 }

@@ -40,7 +40,11 @@ pub fn Office.new_message_id(self) -> Text {
 // A slow relay can take a mail past the deadline. So the clock is read once more before the line
 // that completes the mail, without which the relay discards it.
 pub fn Office.deliver(self, take email: smtp.Mail, deadline: Stamp) -> Delivery {
+  claim never uses network except [mail.try_send_smtp_if]
   claim mail.try_send_smtp_if.calls.size <= 1
+  claim before mail.try_send_smtp_if(m: handed_over) {
+    handed_over.attachments == (old email).attachments
+  }
 
   var was_in_time: Bool? = none
   verdict = mail.try_send_smtp_if(@relay, "", email, confirm: () => {
