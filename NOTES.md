@@ -4,6 +4,7 @@
 - **When exactly is the deadline?** SPEC.md doesn't say whether its days are calendar days. Here it's an instant: the completion of discharge plus the clause's days, each of 24 hours. So with discharge completed at 14:00 and 90 days allowed, a claim goes at 13:59 on day 90 and is refused from 14:00. Many charters would allow the rest of that day.
 - **Is a voyage "claimed" when nobody knows whether its mail went?** Here it is, until the clerk has checked with the mail relay and settled the attempt. An attempt that's known to have failed doesn't count, or a relay that's down would cost the owner the claim.
 - **Which laytime terms have to be supported?** Here they're the usual tanker ones: running hours shared by all ports, notice time, and exceptions that stop the clock. There's no time at half rate, and no pumping warranty.
+- **What identifies a voyage?** Here it's the vessel's name and the voyage number in charter.json. So "Nordic Star" and "MT Nordic Star" are two vessels, 012 and 12 are two voyages, and a voyage with two charterers can only be claimed once.
 
 ## Rules that must always hold
 1. No claim goes out without every document that the time-bar clause names.
@@ -12,3 +13,19 @@
 4. Each minute in port is charged at most once, and never while an agreed exception applies to it.
 5. A voyage that's recorded as claimed is never mailed again.
 6. The ledger records the attempt before any message is sent.
+
+## Other rules
+- Names of ports, causes, documents, vessels and voyages are compared without case, spaces or punctuation, except that two numbers stay apart: 1/23 isn't 12/3.
+- At each port, time runs from the end of the notice time or from all fast, whichever is first, until the hoses are disconnected.
+- The vessel is on demurrage from the minute that laytime is used up, so an ordinary exception that begins at that minute counts.
+- Delays may overlap, and the part of one that's outside its port's running time is ignored.
+- Port calls can't overlap, and the last has to be a discharge. A second call at a port needs its own name, such as "Rotterdam 2".
+- With several discharge ports, the deadline is counted from the last.
+- A claim is refused if it comes to less than a cent, or if its statement of facts ends in the future.
+- An unknown field in charter.json is an error, so that a misspelled term isn't ignored.
+- An empty file doesn't meet the time-bar clause, and nor does the time sheet that the tool makes. In documents/, hidden files are skipped and a subfolder is an error.
+- An emptied letter or a failed editor calls the claim off. A letter that no longer states the amount is refused.
+- If a send stops after the letter was edited, the letter is kept in the temporary folder, and the message says where.
+- The ledger's folder has to exist already, and a damaged ledger stops every command that needs it.
+- While one claim is going out, other sends and settlements wait for it.
+- "Sent" means that the relay accepted the mail. A bounce that comes later doesn't reopen the voyage.
