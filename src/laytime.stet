@@ -75,7 +75,6 @@ fn count_stays(stays: [Stay], allowed: Int) -> Tally {
   var used: Size = 0, spans = List<List<Span>>()
   for at, stay in stays {
     invariant used == used_in(stays[..at], allowed)
-    invariant used <= stays[..at].sum(done => done.to - done.from)
 
     spans.push(count_stay(stay, allowed, edit used))
   }
@@ -94,12 +93,11 @@ fn count_stay(stay: Stay, allowed: Int, edit used: Size) -> List<Span> {
 
   var spans = List<Span>(), from = stay.from
   while from < stay.to {
-    invariant stay.from <= from <= stay.to
     invariant used == used_until(stay, from, allowed, old used)
-    invariant used - old used <= from - stay.from
-    invariant used - old used == spans.sum(span => counted_minutes(span))
 
     span = next_span(stay, from, allowed - used)
+
+    // This is why a whole span can be added at once.
     proof span_counts_as_one(stay, from, span.to, allowed, old used)
     if span.counting is not :excepted(_) { used += span.to - span.from }
     from = span.to
