@@ -14,8 +14,8 @@ fn is_significant(char: Char) -> Bool { char.is_digit() or unicode.is_letter(cha
 // but keeps two numbers apart, since voyage 1/23 isn't voyage 12/3.
 pub fn key(name: Str) -> Text {
   var kept = "", is_after_digit = false, is_after_gap = false
-  for char in unicode.name_key(name).chars {
-    if not is_significant(char) {
+  for char in unicode.name_key(with_plain_numbers(name)).chars {
+    if not unicode.is_letter(char) and not is_number(char) {
       is_after_gap = true
       continue
     }
@@ -28,8 +28,22 @@ pub fn key(name: Str) -> Text {
   kept
 }
 
-expect key("M/T Nordic Star ") == key("mt nordic-star")
-expect key("V.12/26") == key("v12-26")
-expect key("ÅSGARD") == key("A\u{30a}sgard")
-expect key("1/23") != key("12/3")
-expect Name.of(each("", " - ", "two\nlines")) is none
+// Writes the digits of any script as 0 to 9, and spells out a numeral such as Ⅱ.
+fn with_plain_numbers(name: Str) -> Text {
+  var plain = ""
+  for char in name.chars {
+    if unicode.digit_value(char) is some(digit) {
+      plain.add_int(digit)
+    } else if is_number(char) {
+      plain.add(unicode.nfkc("{char}"))
+    } else {
+      plain.push_char(char)
+    }
+  }
+
+  plain
+}
+
+fn is_number(char: Char) -> Bool {
+  unicode.category(char) is :decimal_number | :letter_number | :other_number
+}

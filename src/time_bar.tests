@@ -34,3 +34,10 @@ test "a draft, a part of the name or an empty file doesn't count" {
   )
   expect clause.missing([document]) == ["pumping log"]
 }
+
+test "one file doesn't do for two documents that are told apart by a number" {
+  (first, second) = each(("1", "2"), ("１", "２"), ("Ⅰ", "Ⅱ"))
+  clause = Clause { days: 90, documents: ["log {first}", "log {second}"] }
+  expect clause.missing([signed("log {first}.pdf")]) == ["log {second}"]
+  expect clause.missing([signed("log.pdf")]) == clause.documents
+}

@@ -1,0 +1,38 @@
+expect key("M/T Nordic Star ") == key("mt nordic-star")
+expect key("V.12/26") == key("v12-26")
+expect key("ÅSGARD") == key("A\u{30a}sgard")
+expect key("İZMİR") == key("izmir")
+expect key("1/23") != key("12/3")
+expect Name.of(each("", " - ", "two\nlines")) is none
+
+test "a number counts, in whatever script it's typed" {
+  expect key(each("Log ２", "Log ٢", "Log ②")) == key("log 2")
+  expect key("V１/２３") == key("v1-23")
+  expect key("Ocean Ⅱ") == key("OCEAN II")
+  expect key("二〇二六") != key("二二六")
+}
+
+table Word | small: Str | capital: Str {
+  star     | "star"     | "STAR"
+  asgard   | "åsgard"   | "A\u{30a}SGARD"
+  one      | "1"        | "１"
+  twelve   | "12"       | "12"
+}
+
+table Gap  | text: Str {
+  space    | " "
+  hyphen   | "-"
+  slash    | " / "
+  dot      | "."
+  no_break | "\u{a0}"
+}
+
+test "case and punctuation never make a new name, and one more word always does" (
+  words: List<(Word, Gap)>,
+  extra: Word,
+) {
+  plain = words.map(((word, _)) => "{word.small} ").join("")
+  retyped = words.map(((word, gap)) => "{gap.text}{word.capital}").join("")
+  expect key(retyped) == key(plain)
+  expect key("{retyped} {extra.capital}") != key(plain)
+}
