@@ -33,7 +33,10 @@ pub fn load(folder: Path) -> Dossier fails Failure {
 
 // Fails unless a claim may be sent at this time.
 pub fn Dossier.check_time(self, now: Moment) fails Failure {
-  claim if succeeds { time_bar.is_in_time(now, @sailed.deadline) }
+  // A claim for a voyage that's over is never refused before its deadline.
+  claim succeeds
+    == (time_bar.is_in_time(now, @sailed.deadline)
+      and every call in @sailed.statement.calls { call.hoses_disconnected.moment() <= now })
 
   if not time_bar.is_in_time(now, @sailed.deadline) {
     fail refused("the claim has been time-barred since {@sailed.deadline}")

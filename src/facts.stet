@@ -6,7 +6,7 @@ import ./stamp { Stamp }
 pub type Operation = loading | discharge
 
 // A period in which something held the vessel up. The charter says whether it counts.
-pub data Delay { cause: Name, from: Stamp, to: Stamp }
+pub data Delay { cause: Name, from: Stamp, to: Stamp } where from.minute <= to.minute
 
 pub data PortCall {
   port: Name,
@@ -20,8 +20,19 @@ pub data PortCall {
   where notice_tendered.minute <= completed.minute,
     all_fast.minute <= completed.minute <= hoses_disconnected.minute
 
-// The calls are in order of time, and the last one is a discharge.
 pub type Facts { pub readonly calls: List<PortCall> } where calls.size > 0
+  // Each call is over before any later one begins, so no minute belongs to two ports.
+  claim are_in_order(@calls)
+  claim @calls[@calls.size - 1].operation is :discharge
+
+pub spec fn are_in_order(calls: [PortCall]) -> Bool {
+  every later in 0..calls.size {
+    every earlier in 0..later {
+      calls[earlier].hoses_disconnected.minute <= calls[later].notice_tendered.minute
+        and calls[earlier].hoses_disconnected.minute <= calls[later].all_fast.minute
+    }
+  }
+}
 
 pub data Invalid { message: Text }
 
@@ -45,22 +56,34 @@ pub fn parse(text: Str) -> Facts fails Invalid {
   for _, port_rows in rows.group_by(row => names.key(row.port)) { calls.push(port_call(port_rows)) }
   calls.sort_by(call => call.arrival())
 
+  last = calls.last() else fail Invalid { message: "there are no port calls" }
   for at in 1..calls.size {
+    invariant are_in_order(calls[..at])
+
     if calls[at].arrival() < calls[at - 1].hoses_disconnected.minute {
       fail invalid(calls[at].port, "the call begins before the one at {calls[at - 1].port} ends")
     }
   }
 
-  last = calls.last() else fail Invalid { message: "there are no port calls" }
   if last.operation is :loading { fail invalid(last.port, "the last call isn't a discharge") }
   Facts { calls }
 }
 
 // With several discharge ports, it's the last one's.
-pub fn Facts.discharge_completed(self) -> Stamp { @calls[@calls.size - 1].completed }
+pub fn Facts.discharge_completed(self) -> Stamp {
+  claim any call in @calls { call.operation is :discharge and call.completed == result }
+  claim every call in @calls { call.completed.minute <= result.minute }
+
+  @calls[@calls.size - 1].completed
+}
 
 // The time at which the vessel was released from its last port.
-pub fn Facts.end(self) -> Stamp { @calls[@calls.size - 1].hoses_disconnected }
+pub fn Facts.end(self) -> Stamp {
+  claim any call in @calls { call.hoses_disconnected == result }
+  claim every call in @calls { call.hoses_disconnected.minute <= result.minute }
+
+  @calls[@calls.size - 1].hoses_disconnected
+}
 
 pub fn PortCall.arrival(self) -> Int { min(@notice_tendered.minute, @all_fast.minute) }
 

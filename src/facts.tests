@@ -59,6 +59,16 @@ test "facts that contradict each other are refused" {
     == "Rotterdam: the call begins before the one at Ras Tanura ends"
 }
 
+test "a call may begin at the minute that the last one ends, but no sooner" {
+  expect problem_with("12-03 19:15+03:00", "12-24 22:00+01:00") == "no problem"
+  expect problem_with("12-03 19:15+03:00", "12-24 22:01+01:00")
+    == "Rotterdam: the call begins before the one at Ras Tanura ends"
+
+  // A vessel can be all fast before notice is tendered, and its call begins then.
+  expect problem_with("all fast,2026-12-26 12:00", "all fast,2026-12-03 12:00")
+    == "Rotterdam: the call begins before the one at Ras Tanura ends"
+}
+
 test "damaged facts are read or refused, and never crash" (position: u16, new_byte: u8?) {
   var damaged = copy example.bytes
   at = Int(position) % damaged.size

@@ -116,6 +116,20 @@ test "a misspelled or impossible term isn't passed over" with scenarios {
   })
 }
 
+test "a voyage whose figures are too large is reported" with scenarios {
+  in_office(() => {
+    change_file("v/charter.json", "90", "3000000")
+    expect run_command("check v")
+      == stopped(2, "the time-bar clause puts the deadline after the year 9999")
+
+    change_file("v/charter.json", "25000", "9000000000000")
+    change_file("v/charter.json", `"day"`, `"minute"`)
+    change_file("v/facts.csv", "2026-12-27 15:08", "2027-12-27 15:08")
+    expect run_command("check v")
+      == stopped(2, "the demurrage comes to more than can be counted in cents")
+  })
+}
+
 test "check passes a claim until its deadline" with scenarios {
   in_office(() => {
     set_clock(moment(deadline) - 1s)

@@ -16,6 +16,8 @@ pub fn Clause.deadline(self, discharge_completed: Stamp) -> Stamp? {
     deadline.minute - discharge_completed.minute == @days * 24 * 60
   }
 
+  claim (result is none) == (discharge_completed.minute + @days * 24 * 60 > 4_223_371_679)
+
   minute = try discharge_completed.minute.checked_add(try @days.checked_mul(1440))
   Stamp { minute: try Minute.of(minute), offset: discharge_completed.offset }
 }
