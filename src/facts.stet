@@ -47,13 +47,47 @@ table Milestone       | label: Str {
 // A row with no `to` is a milestone, and any other is a delay.
 data Row is csv.Csv { port: Name, event: Name, from: Stamp, to: Stamp? }
 
+fn Row.milestone(self) -> Milestone? {
+  Milestone.all.first_where(known => names.key(known.label) == names.key(@event))
+}
+
+fn Row.is_at(self, port: Str) -> Bool { names.key(@port) == names.key(port) }
+
 pub fn parse(text: Str) -> Facts fails Invalid {
+  claim if succeeds {
+    last csv.decode<Row>(source) returned rows and source == text and result.agrees_with(rows)
+  }
+
   rows = csv.decode<Row>(text, ',', csv.RecordOptions { trim_cells: true }) catch e {
     fail Invalid { message: "{e}" }
   }
 
+  gather(rows)
+}
+
+fn gather(rows: [Row]) -> Facts fails Invalid {
+  claim if succeeds { result.agrees_with(rows) }
+
   var calls = List<PortCall>()
-  for _, port_rows in rows.group_by(row => names.key(row.port)) { calls.push(port_call(port_rows)) }
+  by_port = rows.group_by(row => names.key(row.port))
+  for port_key, port_rows in by_port {
+    invariant every row in rows {
+      _rest.has(names.key(row.port))
+        or any call in calls { row.is_at(call.port) and call.records(row) }
+    }
+
+    invariant every call in calls { call.is_backed_by(rows) }
+
+    prove every row in port_rows { rows.has(row) and names.key(row.port) == port_key }
+    prove every row in rows {
+      if names.key(row.port) == port_key { port_rows.has(row) }
+    }
+
+    call = port_call(port_rows)
+    prove call.is_backed_by(rows)
+    calls.push(call)
+  }
+
   calls.sort_by(call => call.arrival())
 
   last = calls.last() else fail Invalid { message: "there are no port calls" }
@@ -89,11 +123,31 @@ pub fn PortCall.arrival(self) -> Int { min(@notice_tendered.minute, @all_fast.mi
 
 // Puts together the rows of one port.
 fn port_call(rows: [Row]) -> PortCall fails Invalid {
+  require rows.size > 0
+  proved require every row in rows { row.is_at(rows[0].port) }
+  claim if succeeds { result.port == rows[0].port }
+  claim if succeeds {
+    every row in rows { result.records(row) }
+  }
+
+  claim if succeeds { result.is_backed_by(rows) }
+
   port = rows[0].port
   var times = Map<Milestone, Stamp>(), delays = List<Delay>()
-  for row in rows {
-    milestone = Milestone.all.first_where(known => names.key(known.label) == names.key(row.event))
-    match (milestone, row.to) {
+  for at, row in rows {
+    invariant every done in rows[..at] {
+      match done.milestone() {
+        some(known) => times.get(known) == done.from
+        none => any delay in delays { done.is_delay(delay) }
+      }
+    }
+
+    invariant every known, time in times { has_milestone(rows, port, known, time) }
+    invariant every delay in delays {
+      any other in rows { other.is_at(port) and other.is_delay(delay) }
+    }
+
+    match (row.milestone(), row.to) {
       (some(known), none) => {
         if times.has(known) { fail invalid(port, "\"{known.label}\" is there twice") }
         times[known] = row.from
@@ -137,3 +191,47 @@ fn time_of(times: Map<Milestone, Stamp>, milestone: Milestone, port: Str) -> Sta
 }
 
 fn invalid(port: Str, problem: Str) -> Invalid { Invalid { message: "{port}: {problem}" } }
+
+// No row is lost, and no time or delay is made up or taken from another port.
+spec fn Facts.agrees_with(self, rows: [Row]) -> Bool {
+  (every row in rows {
+    any call in @calls { row.is_at(call.port) and call.records(row) }
+  }) and every call in @calls { call.is_backed_by(rows) }
+}
+
+spec fn PortCall.records(self, row: Row) -> Bool {
+  match row.milestone() {
+    some(:notice_tendered) => @notice_tendered == row.from
+    some(:all_fast) => @all_fast == row.from
+    some(:loading_completed) => @operation is :loading and @completed == row.from
+    some(:discharge_completed) => @operation is :discharge and @completed == row.from
+    some(:hoses_disconnected) => @hoses_disconnected == row.from
+    none => any delay in @delays { row.is_delay(delay) }
+  }
+}
+
+spec fn PortCall.is_backed_by(self, rows: [Row]) -> Bool {
+  completion: Milestone = if @operation is :loading {
+    :loading_completed
+  } else {
+    :discharge_completed
+  }
+
+  has_milestone(rows, @port, :notice_tendered, @notice_tendered)
+    and has_milestone(rows, @port, :all_fast, @all_fast)
+    and has_milestone(rows, @port, completion, @completed)
+    and has_milestone(rows, @port, :hoses_disconnected, @hoses_disconnected)
+    and every delay in @delays {
+      any row in rows { row.is_at(@port) and row.is_delay(delay) }
+    }
+}
+
+spec fn has_milestone(rows: [Row], port: Str, milestone: Milestone, time: Stamp) -> Bool {
+  any row in rows {
+    row.is_at(port) and row.milestone() == milestone and row.from == time
+  }
+}
+
+spec fn Row.is_delay(self, delay: Delay) -> Bool {
+  @event == delay.cause and @from == delay.from and @to == delay.to
+}
