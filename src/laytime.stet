@@ -1,6 +1,8 @@
 // Counts the time that a voyage used in port, under the charter's laytime terms.
+part laytime_rules
+
 import json { Json }
-import ./facts { Facts, PortCall }
+import ./facts { Delay, Facts, PortCall }
 import ./names { Name }
 import ./stamp { Minute }
 
@@ -25,7 +27,14 @@ pub type Counting = laytime | demurrage | excepted(cause: Name)
 pub data Span { from: Minute, to: Minute, counting: Counting } where from < to
 
 // In minutes. `spans` has a list for each port call, and `used` includes the time on demurrage.
-pub data Tally { allowed: Int, used: Size, spans: List<List<Span>> } where allowed >= 0
+pub type Tally {
+  pub readonly allowed: Int,
+  pub readonly used: Size,
+  pub readonly spans: List<List<Span>>,
+} where allowed >= 0
+  // The time sheet's lines add up to its totals.
+  claim @spans.sum(lines => minutes_as(lines, :laytime)) == min(@used, @allowed)
+  claim @spans.sum(lines => minutes_as(lines, :demurrage)) == max(@used - @allowed, 0)
 
 pub fn Tally.demurrage(self) -> Size {
   claim result == max(@used - @allowed, 0)
@@ -34,7 +43,27 @@ pub fn Tally.demurrage(self) -> Size {
 }
 
 pub fn tally(statement: Facts, terms: Terms) -> Tally {
-  count_stays(statement.calls.map(call => stay_of(call, terms)), minutes_in(terms.allowed_hours))
+  claim result.is_count_of(statement, terms)
+
+  // Nobody is charged for more time than the vessel spent in port.
+  claim result.used <= statement.calls.sum(call => call.hoses_disconnected.minute - call.arrival())
+
+  calls = statement.calls
+  allowed = minutes_in(terms.allowed_hours)
+  var used: Size = 0, spans = List<List<Span>>()
+  for at, call in calls {
+    invariant used == used_in(calls[..at], terms) and spans.size == at
+    invariant every done in 0..at {
+      are_lines_for(spans[done], calls[done], terms, used_in(calls[..done], terms))
+    }
+
+    invariant spans.sum(lines => minutes_as(lines, :laytime)) == min(used, allowed)
+    invariant spans.sum(lines => minutes_as(lines, :demurrage)) == max(used - allowed, 0)
+
+    spans.push(count_call(call, terms, edit used))
+  }
+
+  Tally { allowed, used, spans }
 }
 
 pub fn minutes_in(hours: Hours) -> Int {
@@ -43,13 +72,32 @@ pub fn minutes_in(hours: Hours) -> Int {
   hours.units / 5 * 3
 }
 
+fn Exception.covers(self, delay: Delay) -> Bool {
+  claim if @cause == delay.cause { result }
+
+  names.key(@cause) == names.key(delay.cause)
+}
+
 // Time runs from the end of the notice time or from all fast, whichever is first, until the hoses
 // are disconnected.
 fn stay_of(call: PortCall, terms: Terms) -> Stay {
+  claim result.from == start_of(call, terms) and result.to == call.hoses_disconnected.minute
+  claim every minute: Int, is_on_demurrage: Bool {
+    is_paused(result.pauses, minute, is_on_demurrage)
+      == is_excepted(call, terms, minute, is_on_demurrage)
+  }
+
   var pauses = List<Pause>()
-  for delay in call.delays {
-    for exception in terms.exceptions {
-      if names.key(exception.cause) != names.key(delay.cause) { continue }
+  for at, delay in call.delays {
+    invariant every pause in pauses { pause.comes_from(call.delays, terms.exceptions) }
+    invariant every done in call.delays[..at] { has_pauses(pauses, done, terms.exceptions) }
+
+    for next, exception in terms.exceptions {
+      invariant every pause in pauses { pause.comes_from(call.delays, terms.exceptions) }
+      invariant every done in call.delays[..at] { has_pauses(pauses, done, terms.exceptions) }
+      invariant has_pauses(pauses, delay, terms.exceptions[..next])
+
+      if not exception.covers(delay) { continue }
       pauses.push(Pause {
         from: delay.from.minute,
         to: delay.to.minute,
@@ -63,42 +111,30 @@ fn stay_of(call: PortCall, terms: Terms) -> Stay {
   Stay { from: min(notice_ends, call.all_fast.minute), to: call.hoses_disconnected.minute, pauses }
 }
 
-fn count_stays(stays: [Stay], allowed: Int) -> Tally {
-  require allowed >= 0
+// Cuts a call's running time into spans, and adds those that count to `used`.
+fn count_call(call: PortCall, terms: Terms, edit used: Size) -> List<Span> {
+  spec allowance = exact_minutes(terms.allowed_hours)
 
-  // The time used is what a count of one minute at a time would give.
-  claim result.allowed == allowed and result.used == used_in(stays, allowed)
+  claim used == used_until(call, terms, call.hoses_disconnected.minute, old used)
+  claim used - old used <= call.hoses_disconnected.minute - call.arrival()
+  claim are_lines_for(result, call, terms, old used)
+  claim minutes_as(result, :laytime) == min(used, allowance) - min(old used, allowance)
+  claim minutes_as(result, :demurrage) == max(used, allowance) - max(old used, allowance)
 
-  // Nobody is charged for more time than the vessel spent in port.
-  claim result.used <= stays.sum(stay => stay.to - stay.from)
-
-  var used: Size = 0, spans = List<List<Span>>()
-  for at, stay in stays {
-    invariant used == used_in(stays[..at], allowed)
-
-    spans.push(count_stay(stay, allowed, edit used))
-  }
-
-  Tally { allowed, used, spans }
-}
-
-// Cuts a stay into spans, and adds those that count to `used`.
-fn count_stay(stay: Stay, allowed: Int, edit used: Size) -> List<Span> {
-  require allowed >= 0
-  claim used == used_until(stay, stay.to, allowed, old used)
-  claim used - old used <= stay.to - stay.from
-
-  // The lines of the time sheet add up to the time that's used.
-  claim used - old used == result.sum(span => counted_minutes(span))
-
+  stay = stay_of(call, terms)
+  allowed = minutes_in(terms.allowed_hours)
   var spans = List<Span>(), from = stay.from
   while from < stay.to {
-    invariant used == used_until(stay, from, allowed, old used)
+    invariant used == used_until(call, terms, from, old used)
+    invariant run_from_to(spans, stay.from, from)
+    invariant every span in spans { is_marked_right(span, call, terms, old used) }
+    invariant minutes_as(spans, :laytime) == min(used, allowed) - min(old used, allowed)
+    invariant minutes_as(spans, :demurrage) == max(used, allowed) - max(old used, allowed)
 
     span = next_span(stay, from, allowed - used)
 
     // This is why a whole span can be added at once.
-    proof span_counts_as_one(stay, from, span.to, allowed, old used)
+    proof span_counts_as_one(call, terms, from, span.to, old used)
     if span.counting is not :excepted(_) { used += span.to - span.from }
     from = span.to
     spans.push(span)
@@ -111,13 +147,19 @@ fn count_stay(stay: Stay, allowed: Int, edit used: Size) -> List<Span> {
 fn next_span(stay: Stay, from: Minute, laytime_left: Int) -> Span {
   require from < stay.to
   claim result.from == from and result.to <= stay.to
-  claim is_unbroken(stay, from, result.to)
-  claim (result.counting is :excepted(_)) == is_excepted(stay, from, laytime_left <= 0)
+  claim every minute in from..result.to {
+    (result.counting is :excepted(_)) == is_paused(stay.pauses, minute, laytime_left <= 0)
+  }
+
   claim if result.counting is :laytime { result.to - from <= laytime_left }
   claim if result.counting is :demurrage { laytime_left <= 0 }
 
   var to = stay.to
-  for pause in stay.pauses {
+  for at, pause in stay.pauses {
+    invariant every done in stay.pauses[..at] {
+      not (from < done.from < to) and not (from < done.to < to)
+    }
+
     if from < pause.from < to { to = pause.from }
     if from < pause.to < to { to = pause.to }
   }
@@ -130,52 +172,4 @@ fn next_span(stay: Stay, from: Minute, laytime_left: Int) -> Span {
   if stopped_by is some(pause) { return Span { from, to, counting: :excepted(pause.cause) } }
   if is_on_demurrage { return Span { from, to, counting: :demurrage } }
   Span { from, to: from + min(to - from, laytime_left), counting: :laytime }
-}
-
-// What the count has to be, a minute at a time.
-
-spec fn used_in(stays: [Stay], allowed: Int) -> Int {
-  last = stays.last() else return 0
-  used_until(last, last.to, allowed, used_in(stays[..stays.size - 1], allowed))
-}
-
-spec fn used_until(stay: Stay, until: Int, allowed: Int, used_on_arrival: Int) -> Int {
-  decreases max(until - stay.from, 0)
-
-  if until <= stay.from { return used_on_arrival }
-  used = used_until(stay, until - 1, allowed, used_on_arrival)
-  if is_excepted(stay, until - 1, used >= allowed) { used } else { used + 1 }
-}
-
-spec fn is_excepted(stay: Stay, minute: Int, is_on_demurrage: Bool) -> Bool {
-  any pause in stay.pauses {
-    pause.from <= minute < pause.to and (pause.also_on_demurrage or not is_on_demurrage)
-  }
-}
-
-spec fn counted_minutes(span: Span) -> Int {
-  if span.counting is :excepted(_) { 0 } else { span.to - span.from }
-}
-
-// No pause begins or ends between these times.
-spec fn is_unbroken(stay: Stay, from: Int, to: Int) -> Bool {
-  every pause in stay.pauses { not (from < pause.from < to) and not (from < pause.to < to) }
-}
-
-// Every minute of an unbroken span counts as its first does, unless laytime runs out in it.
-proof fn span_counts_as_one(stay: Stay, from: Int, to: Int, allowed: Int, used_on_arrival: Int) {
-  spec used = used_until(stay, from, allowed, used_on_arrival)
-  spec is_stopped = is_excepted(stay, from, used >= allowed)
-
-  require stay.from <= from <= to and is_unbroken(stay, from, to)
-  require is_stopped or used >= allowed or used + (to - from) <= allowed
-
-  claim used_until(stay, to, allowed, used_on_arrival)
-    == if is_stopped { used } else { used + (to - from) }
-
-  decreases to - from
-
-  if to > from {
-    span_counts_as_one(stay, from, to - 1, allowed, used_on_arrival)
-  }
 }

@@ -26,10 +26,12 @@ test "the example voyage, worked out by hand" {
 }
 
 test "weather that begins just as laytime runs out counts, and a minute sooner it doesn't" {
-  weather = Pause { from: 10, to: 20, cause: "weather", also_on_demurrage: false }
-  stay = Stay { from: 0, to: 30, pauses: [weather] }
-  expect count_stays([stay], 10).demurrage() == 20
-  expect count_stays([stay], 11).demurrage() == 9
+  for (weather_begins, demurrage) in [(12, 20), (11, 10)] {
+    weather = Holdup { cause: :weather, from: weather_begins, minutes: 10 }
+    visit = Visit { notice: 0, all_fast: 0, work: 30, holdups: [weather] }
+    statement = facts.parse("port,event,from,to\n{visit.rows("A", 0)}")
+    expect tally(statement, terms(0.2)).demurrage() == demurrage  // 12 of 32 minutes are allowed.
+  }
 }
 
 // Small numbers, so that delays often overlap, touch and stick out of the stay.

@@ -15,6 +15,9 @@ pub type Voyage {
   pub readonly amount: Money,
   pub readonly deadline: Stamp,
 }
+  // The time is counted from this voyage's own statement of facts and terms.
+  claim @tally.is_count_of(@statement, @terms.laytime)
+
   // The amount is the charter's rate for the time on demurrage.
   claim @terms.demurrage_rate.charge(@tally.demurrage()) == @amount
 
@@ -22,6 +25,10 @@ pub type Voyage {
   claim @deadline.minute == @statement.discharge_completed().minute + @terms.time_bar.days * 1440
 
 pub fn Voyage.new(take terms: Charter, take statement: Facts) -> Voyage fails Failure {
+  claim if succeeds {
+    result.terms == old terms and result.statement == old statement
+  }
+
   tally = laytime.tally(statement, terms.laytime)
   amount = terms.demurrage_rate.charge(tally.demurrage())
     else fail unusable("the demurrage comes to more than can be counted in cents")

@@ -1,0 +1,171 @@
+// What the count has to be, a minute at a time, from the statement of facts and the terms alone.
+part of laytime
+
+pub spec fn Tally.is_count_of(self, statement: Facts, terms: Terms) -> Bool {
+  calls = statement.calls
+  @allowed == exact_minutes(terms.allowed_hours)
+    and @used == used_in(calls, terms)
+    and @spans.size == calls.size
+    and every at, call in calls {
+      are_lines_for(@spans[at], call, terms, used_in(calls[..at], terms))
+    }
+}
+
+spec fn used_in(calls: [PortCall], terms: Terms) -> Int {
+  last = calls.last() else return 0
+  used_until(last, terms, last.hoses_disconnected.minute, used_in(calls[..calls.size - 1], terms))
+}
+
+spec fn used_until(call: PortCall, terms: Terms, until: Int, used_on_arrival: Int) -> Int {
+  decreases max(until - start_of(call, terms), 0)
+
+  if until <= start_of(call, terms) { return used_on_arrival }
+  used = used_until(call, terms, until - 1, used_on_arrival)
+  if is_excepted(call, terms, until - 1, is_used_up(terms, used)) { used } else { used + 1 }
+}
+
+spec fn start_of(call: PortCall, terms: Terms) -> Int {
+  min(call.notice_tendered.minute + exact_minutes(terms.notice_hours), call.all_fast.minute)
+}
+
+spec fn is_used_up(terms: Terms, used: Int) -> Bool { used >= exact_minutes(terms.allowed_hours) }
+
+spec fn exact_minutes(hours: Hours) -> Int { hours.units * 60 / 100 }
+
+spec fn is_excepted(call: PortCall, terms: Terms, minute: Int, is_on_demurrage: Bool) -> Bool {
+  any delay in call.delays {
+    delay.from.minute <= minute < delay.to.minute and any exception in terms.exceptions {
+      exception.covers(delay) and (exception.also_on_demurrage or not is_on_demurrage)
+    }
+  }
+}
+
+// The lines have each minute of the call's running time once, and mark it as the count does.
+spec fn are_lines_for(lines: [Span], call: PortCall, terms: Terms, used_on_arrival: Int) -> Bool {
+  run_from_to(lines, start_of(call, terms), call.hoses_disconnected.minute)
+    and every line in lines { is_marked_right(line, call, terms, used_on_arrival) }
+}
+
+spec fn run_from_to(lines: [Span], from: Int, to: Int) -> Bool {
+  if lines.is_empty() { return from == to }
+  lines[0].from == from
+    and lines[lines.size - 1].to == to
+    and every at in 1..lines.size { lines[at - 1].to == lines[at].from }
+}
+
+spec fn is_marked_right(line: Span, call: PortCall, terms: Terms, used_on_arrival: Int) -> Bool {
+  every minute in line.from..line.to {
+    is_on_demurrage = is_used_up(terms, used_until(call, terms, minute, used_on_arrival))
+    if is_excepted(call, terms, minute, is_on_demurrage) {
+      line.counting is :excepted(_)
+    } else if is_on_demurrage {
+      line.counting is :demurrage
+    } else {
+      line.counting is :laytime
+    }
+  }
+}
+
+spec fn minutes_as(lines: [Span], counting: Counting) -> Int {
+  lines.sum(line => if line.counting == counting { line.to - line.from } else { 0 })
+}
+
+// What a charterer would object to never happens, whatever the facts and the terms are.
+pub proof fn nothing_is_overcharged(counted: Tally, statement: Facts, terms: Terms) {
+  require counted.is_count_of(statement, terms)
+
+  // No minute is on two lines, at one port or at two.
+  claim every lines in counted.spans {
+    every later in 0..lines.size {
+      every earlier in 0..later { lines[earlier].to <= lines[later].from }
+    }
+  }
+
+  claim every later in 0..counted.spans.size {
+    every earlier in 0..later {
+      every first in counted.spans[earlier] {
+        every second in counted.spans[later] { first.to <= second.from }
+      }
+    }
+  }
+
+  // No line is for a time when the vessel wasn't in port.
+  claim every at, call in statement.calls {
+    every line in counted.spans[at] {
+      call.arrival() <= line.from and line.to <= call.hoses_disconnected.minute
+    }
+  }
+
+  // No laytime runs during an excepted delay, and no demurrage during one that's excepted then too.
+  claim every at, call in statement.calls {
+    every line in counted.spans[at] {
+      every minute in line.from..line.to {
+        match line.counting {
+          :laytime => not is_excepted(call, terms, minute, false)
+          :demurrage => not is_excepted(call, terms, minute, true)
+          :excepted(_) => true
+        }
+      }
+    }
+  }
+}
+
+// The rest only helps to prove that the code gives that count.
+
+spec fn is_paused(pauses: [Pause], minute: Int, is_on_demurrage: Bool) -> Bool {
+  any pause in pauses {
+    pause.from <= minute < pause.to and (pause.also_on_demurrage or not is_on_demurrage)
+  }
+}
+
+spec fn Pause.comes_from(self, delays: [Delay], exceptions: [Exception]) -> Bool {
+  any delay in delays {
+    any exception in exceptions { exception.covers(delay) and @is_for(delay, exception) }
+  }
+}
+
+spec fn has_pauses(pauses: [Pause], delay: Delay, exceptions: [Exception]) -> Bool {
+  every exception in exceptions {
+    if exception.covers(delay) {
+      any pause in pauses { pause.is_for(delay, exception) }
+    }
+  }
+}
+
+spec fn Pause.is_for(self, delay: Delay, exception: Exception) -> Bool {
+  @from == delay.from.minute
+    and @to == delay.to.minute
+    and @also_on_demurrage == exception.also_on_demurrage
+}
+
+// If no exception begins or ends in a span, each of its minutes counts as its first does, unless
+// laytime runs out in it.
+proof fn span_counts_as_one(
+  call: PortCall,
+  terms: Terms,
+  from: Int,
+  to: Int,
+  used_on_arrival: Int,
+) {
+  spec used = used_until(call, terms, from, used_on_arrival)
+  spec is_on_demurrage = is_used_up(terms, used)
+  spec is_stopped = is_excepted(call, terms, from, is_on_demurrage)
+
+  require start_of(call, terms) <= from <= to
+  require every minute in from..to {
+    is_excepted(call, terms, minute, is_on_demurrage) == is_stopped
+  }
+
+  require is_stopped or is_on_demurrage or used + (to - from) <= exact_minutes(terms.allowed_hours)
+
+  claim every minute in from..=to {
+    used_until(call, terms, minute, used_on_arrival)
+      == if is_stopped { used } else { used + (minute - from) }
+  }
+
+  decreases to - from
+
+  if to > from {
+    span_counts_as_one(call, terms, from, to - 1, used_on_arrival)
+  }
+}
