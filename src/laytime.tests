@@ -1,4 +1,4 @@
-import ./stamp { Stamp }
+import ./visits { Holdup, Small, Visit }
 
 const example: Str = embed "../example/facts.csv"
 
@@ -33,42 +33,6 @@ test "weather that begins just as laytime runs out counts, and a minute sooner i
     expect tally(statement, terms(0.2)).demurrage() == demurrage  // 12 of 32 minutes are allowed.
   }
 }
-
-// Small numbers, so that delays often overlap, touch and stick out of the stay.
-type Small = Int where 0 <= it <= 40
-
-table Cause | text: Str {
-  weather   | "bad weather"
-  shifting  | "shifting to berth"
-  no_cargo  | "awaiting cargo"
-}
-
-data Holdup { cause: Cause, from: Small, minutes: Small }
-data Visit { notice: Small, all_fast: Small, work: Small, holdups: List<Holdup> }
-
-fn Visit.end(self) -> Int { max(@notice, @all_fast) + @work }
-
-fn Visit.rows(self, port: Str, start: Int) -> Text {
-  var rows = ""
-  for (event, minute) in [
-    ("notice tendered", Int(@notice)),
-    ("all fast", Int(@all_fast)),
-    ("discharge completed", @end()),
-    ("hoses disconnected", @end() + 2),
-  ] {
-    rows.add("{port},{event},{written(start + minute)},\n")
-  }
-
-  for holdup in @holdups {
-    from = start + holdup.from
-    rows.add("{port},{holdup.cause.text},{written(from)},{written(from + holdup.minutes)}\n")
-  }
-
-  rows
-}
-
-// Each time is written in another zone.
-fn written(minute: Minute) -> Text { "{Stamp { minute, offset: minute % 7 * 30 - 90 }}" }
 
 test "matches a count of one minute at a time" (first: Visit, second: Visit, thirds: Small) {
   var used = 0, demurrage = 0

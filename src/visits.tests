@@ -1,0 +1,38 @@
+// Generates the rows of a statement of facts.
+import ./stamp { Minute, Stamp }
+
+// Small numbers, so that delays often overlap, touch and stick out of the stay.
+pub type Small = Int where 0 <= it <= 40
+
+pub table Cause | text: Str {
+  weather       | "bad weather"
+  shifting      | "shifting to berth"
+  no_cargo      | "awaiting cargo"
+}
+
+pub data Holdup { cause: Cause, from: Small, minutes: Small }
+pub data Visit { notice: Small, all_fast: Small, work: Small, holdups: List<Holdup> }
+
+pub fn Visit.end(self) -> Int { max(@notice, @all_fast) + @work }
+
+pub fn Visit.rows(self, port: Str, start: Int) -> Text {
+  var rows = ""
+  for (event, minute) in [
+    ("notice tendered", Int(@notice)),
+    ("all fast", Int(@all_fast)),
+    ("discharge completed", @end()),
+    ("hoses disconnected", @end() + 2),
+  ] {
+    rows.add("{port},{event},{written(start + minute)},\n")
+  }
+
+  for holdup in @holdups {
+    from = start + holdup.from
+    rows.add("{port},{holdup.cause.text},{written(from)},{written(from + holdup.minutes)}\n")
+  }
+
+  rows
+}
+
+// Each time is written in another zone.
+fn written(minute: Minute) -> Text { "{Stamp { minute, offset: minute % 7 * 30 - 90 }}" }
