@@ -22,7 +22,10 @@ pub fn send(papers: Dossier, letter: Str, office: Office, ledger_folder: Path) -
 
   claim never uses network except [Office.deliver]
   claim Office.deliver.calls.size <= 1
-  claim before Office.deliver(_, email, _) { message.has_required_documents(email, papers) }
+  claim before Office.deliver(_, email, _) {
+    message.has_required_documents(email, papers) and message.is_claim_for(email, papers, letter)
+  }
+
   claim before Office.deliver(_, _, deadline) {
     deadline == papers.sailed.deadline
       and last Clock.now returned now
@@ -30,11 +33,14 @@ pub fn send(papers: Dossier, letter: Str, office: Office, ledger_folder: Path) -
   }
 
   // The ledger had no claim for the voyage, and has been saved with this attempt added to it.
-  claim before Office.deliver(_, _, _) {
+  claim before Office.deliver(_, email, _) {
     last ledger_file.load returned was
       and not was.has_claimed(terms.vessel, terms.voyage)
       and any ledger_file.save(_, saved) returned _ {
-        saved.attempts.starts_with(was.attempts) and saved.has_claimed(terms.vessel, terms.voyage)
+        saved.attempts.starts_with(was.attempts)
+          and saved.has_claimed(terms.vessel, terms.voyage)
+          and saved.attempts.size == was.attempts.size + 1
+          and is_record_of(saved.attempts[was.attempts.size], email, papers)
       }
   }
 
@@ -72,6 +78,18 @@ pub fn send(papers: Dossier, letter: Str, office: Office, ledger_folder: Path) -
   }
 
   number
+}
+
+spec fn is_record_of(attempt: Attempt, email: smtp.Mail, papers: Dossier) -> Bool {
+  terms = papers.sailed.terms
+  attempt.vessel == terms.vessel
+    and attempt.voyage == terms.voyage
+    and attempt.to == terms.claims_email
+    and attempt.amount == papers.sailed.amount
+    and attempt.currency == terms.demurrage_rate.currency
+    and attempt.message_id == email.message_id
+    and attempt.attachments == email.attachments.map(file => file.name)
+    and attempt.outcome is :unconfirmed
 }
 
 fn new_attempt(papers: Dossier, email: smtp.Mail, message_id: Str, now: Moment) -> Attempt {

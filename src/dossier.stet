@@ -12,6 +12,9 @@ pub type Dossier { pub readonly sailed: Voyage, pub readonly documents: List<Doc
 pub fn Dossier.new(take sailed: Voyage, take documents: List<Document>) -> Dossier fails Failure {
   // A complete claim for money that's owed is never refused here.
   claim succeeds == (old sailed.amount > 0 and (old sailed).terms.time_bar.is_met_by(old documents))
+  claim if succeeds {
+    result.sailed == old sailed and result.documents == old documents
+  }
 
   if sailed.amount <= 0 { fail refused("no demurrage is due") }
   missing = sailed.terms.time_bar.missing(documents)

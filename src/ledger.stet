@@ -74,7 +74,9 @@ pub fn Ledger.record(edit self, attempt: Attempt) -> Int fails Failure {
 pub fn Ledger.settle(edit self, number: Int, outcome: Outcome, note: Str) fails Failure {
   claim succeeds
     == (1 <= number <= old @attempts.size and (old @attempts)[number - 1].outcome is :unconfirmed)
-  claim if succeeds { @attempts[number - 1].outcome == outcome }
+  claim if succeeds {
+    @attempts[number - 1] == Attempt { ..(old @attempts)[number - 1], outcome, note }
+  }
 
   // No other attempt changes, so a claim that was sent can never be made to look unsent.
   claim @attempts.size == old @attempts.size

@@ -37,7 +37,8 @@ pub fn draft_letter(papers: Dossier) -> Text {
 
 pub fn compose(papers: Dossier, sender: smtp.Address, letter: Str, message_id: Str) -> smtp.Mail {
   claim has_required_documents(result, papers)
-  claim result.attachments.size == papers.documents.size + 1 and result.text == letter
+  claim is_claim_for(result, papers, letter)
+  claim result.sender.address == sender and result.message_id == message_id
 
   terms = papers.sailed.terms
   sheet = Document { name: time_sheet_name, bytes: time_sheet.write(papers.sailed).into_bytes() }
@@ -49,6 +50,29 @@ pub fn compose(papers: Dossier, sender: smtp.Address, letter: Str, message_id: S
     attachments: [attach(sheet)] + papers.documents.map(attach),
     message_id: Text(message_id),
   }
+}
+
+// The mail goes to the charter's address alone, with the amount in its subject and the letter as
+// its text. It has the voyage's time sheet, then every document, and nothing else.
+pub spec fn is_claim_for(mail: smtp.Mail, papers: Dossier, letter: Str) -> Bool {
+  mail.to.size == 1
+    and mail.to[0].address == smtp.Address.parse(papers.sailed.terms.claims_email)
+    and mail.cc.is_empty()
+    and mail.bcc.is_empty()
+    and mail.headers.is_empty()
+    and mail.subject.ends_with(papers.sailed.amount_text())
+    and mail.text == letter
+    and mail.html is none
+    and mail.attachments.size == papers.documents.size + 1
+    and is_file(mail.attachments[0], time_sheet_name, time_sheet.write(papers.sailed).bytes)
+    and every at, document in papers.documents {
+      is_file(mail.attachments[at + 1], document.name, document.bytes)
+    }
+}
+
+// One that has a content ID isn't listed among the attachments.
+spec fn is_file(attached: smtp.Attachment, name: Str, bytes: [u8]) -> Bool {
+  attached.name == name and attached.bytes == bytes and attached.content_id.is_empty()
 }
 
 // For each document that the time-bar clause names, the mail has a file of that name, whole.

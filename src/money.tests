@@ -19,3 +19,9 @@ test "rates and amounts are written as on an invoice" {
   expect dollars(17.3611, :minute).describe() == "USD 17.3611 per minute"
   expect format(1_234_567.8, "EUR") == "EUR 1,234,567.80"
 }
+
+test "an amount that's written reads back to the cent" (cents: Size) {
+  written = format(Money.units(cents), "USD")
+  expect written[written.size - 3] == '.'
+  expect written.trim_prefix("USD ").replace(",", "").replace(".", "").to_int() == cents
+}

@@ -42,9 +42,7 @@ pub fn Office.new_message_id(self) -> Text {
 pub fn Office.deliver(self, take email: smtp.Mail, deadline: Stamp) -> Delivery {
   claim never uses network except [mail.try_send_smtp_if]
   claim mail.try_send_smtp_if.calls.size <= 1
-  claim before mail.try_send_smtp_if(m: handed_over) {
-    handed_over.attachments == (old email).attachments
-  }
+  claim before mail.try_send_smtp_if(m: handed_over) { identical(handed_over, old email) }
 
   var was_in_time: Bool? = none
   verdict = mail.try_send_smtp_if(@relay, "", email, confirm: () => {
