@@ -4,7 +4,7 @@ import time
 import ./dossier { Dossier }
 import ./failure { Failure }
 import ./ledger { Attempt, Ledger }
-import ./ledger_file
+import ./ledger_file { Lock }
 import ./message
 import ./post { Delivery, Office }
 import ./time_bar
@@ -32,11 +32,16 @@ pub fn send(papers: Dossier, letter: Str, office: Office, ledger_folder: Path) -
       and time_bar.is_in_time(now, deadline)
   }
 
+  // There's one lock, on the ledger's folder, so it's held from the load to the last save.
+  claim ledger_file.lock.calls.size <= 1
+  claim before Lock.load(lock) { lock.folder == ledger_folder }
+  claim before Lock.save(lock, _) { lock.folder == ledger_folder }
+
   // The ledger had no claim for the voyage, and has been saved with this attempt added to it.
   claim before Office.deliver(_, email, _) {
-    last ledger_file.load returned was
+    last Lock.load returned was
       and not was.has_claimed(terms.vessel, terms.voyage)
-      and any ledger_file.save(_, saved) returned _ {
+      and any Lock.save(_, saved) returned _ {
         saved.attempts.starts_with(was.attempts)
           and saved.has_claimed(terms.vessel, terms.voyage)
           and saved.attempts.size == was.attempts.size + 1
@@ -44,17 +49,40 @@ pub fn send(papers: Dossier, letter: Str, office: Office, ledger_folder: Path) -
       }
   }
 
+  // What's saved of the attempt is never more than is known of its mail.
+  claim before Lock.save(_, saved) {
+    last Lock.load returned was
+      and saved.attempts.size == was.attempts.size + 1
+      and match saved.attempts[was.attempts.size].outcome {
+        :unconfirmed => Office.deliver never called
+        :sent => Office.deliver returned :sent
+        :not_sent => Office.deliver returned :too_late or Office.deliver returned :not_sent(_)
+      }
+  }
+
+  // So is what the clerk is told.
+  claim if succeeds {
+    Office.deliver returned :sent
+      and last Lock.save(_, saved) returned _
+      and result == saved.attempts.size
+      and saved.attempts[result - 1].outcome is :sent
+  }
+
+  claim if Office.deliver returned :sent or Office.deliver returned :unknown(_) {
+    succeeds or fails Failure { kind: :unconfirmed, .. }
+  }
+
   message_id = office.new_message_id()
   email = message.compose(papers, office.sender, letter, message_id)
 
   // The lock is held until the outcome is saved, so nobody can settle an attempt that's under way.
-  _lock = ledger_file.lock(ledger_folder)
-  var book = ledger_file.load(ledger_folder)
+  lock = ledger_file.lock(ledger_folder)
+  var book = lock.load()
   now = Clock.now()
   papers.check_time(now)
   attempt = new_attempt(papers, email, message_id, now)
   number = book.record(attempt)
-  ledger_file.save(ledger_folder, book) catch e {
+  lock.save(book) catch e {
     fail failure.unusable(
       "nothing was sent, since the attempt couldn't be recorded: {e.message}. "
         + "If the ledger lists it anyway, settle it as not-sent"
@@ -62,13 +90,13 @@ pub fn send(papers: Dossier, letter: Str, office: Office, ledger_folder: Path) -
   }
 
   match office.deliver(email, papers.sailed.deadline) {
-    :sent => conclude(ledger_folder, book, number, :sent, "")
+    :sent => conclude(lock, book, number, :sent, "")
     :too_late => {
-      conclude(ledger_folder, book, number, :not_sent, "the deadline passed")
+      conclude(lock, book, number, :not_sent, "the deadline passed")
       fail failure.refused("the deadline passed while the mail was going out, so it was withheld")
     }
     :not_sent(reason) => {
-      conclude(ledger_folder, book, number, :not_sent, reason)
+      conclude(lock, book, number, :not_sent, reason)
       fail Failure { kind: :not_sent, message: "the claim wasn't sent: {reason}" }
     }
     :unknown(reason) => fail Failure {
@@ -108,10 +136,10 @@ fn new_attempt(papers: Dossier, email: smtp.Mail, message_id: Str, now: Moment) 
 }
 
 // Saves an outcome that's known. If that fails, the clerk is told how to record it.
-fn conclude(folder: Path, take book: Ledger, number: Int, outcome: ledger.Outcome, note: Str)
+fn conclude(lock: Lock, take book: Ledger, number: Int, outcome: ledger.Outcome, note: Str)
     fails Failure {
   book.settle(number, outcome, note)
-  ledger_file.save(folder, book) catch e {
+  lock.save(book) catch e {
     fail Failure {
       kind: :unconfirmed,
       message: "the claim was {outcome.label}, but the ledger couldn't be told: {e.message}. "

@@ -19,20 +19,43 @@ pub fn find_folder() -> Path fails Failure {
   folder
 }
 
-// Waits for other runs, and keeps them from changing the ledger until the result is dropped. Unlike
-// a lock on the folder, one on a file also works between machines that share a drive.
-pub fn lock(folder: Path) -> io.File fails Failure {
+// Keeps other runs from changing the ledger until it's dropped. Saving takes one, so nothing can be
+// saved without the lock, or in another folder than the one that's locked.
+pub type Lock { pub readonly folder: Path, file: io.File }
+  claim @file.name == lock_path(@folder).display()
+
+// Waits for other runs. Unlike a lock on the folder, one on a file also works between machines that
+// share a drive.
+pub fn lock(folder: Path) -> Lock fails Failure {
+  claim if succeeds {
+    result.folder == folder and any io.File.lock(locked, _, is_shared) returned _ {
+      locked.name == result.file.name and not is_shared
+    }
+  }
+
   {
-    file = io.open_to_write("{folder}/ledger.lock")
+    file = io.open_to_write(lock_path(folder))
     file.lock()
-    file
+    Lock { folder, file }
   } catch e {
     fail unusable("{e.unquoted()}")
   }
 }
 
-pub fn load(folder: Path) -> Ledger fails Failure {
-  path: Path = "{folder}/ledger.json"
+// Without the lock, the ledger may be out of date as soon as it's read.
+pub fn read(folder: Path) -> Ledger fails Failure {
+  claim before io.read(path, _) { path == ledger_path(folder) }
+
+  // Only a file that isn't there is taken for an empty ledger.
+  claim if succeeds {
+    (any io.read failed problem { problem.reason is :missing and result.attempts.is_empty() })
+      or (last io.read returned saved
+        and last json.decode_saved<Ledger>(source) returned book
+        and source == saved
+        and book == result)
+  }
+
+  path = ledger_path(folder)
   saved = io.read(path) catch e {
     if e.reason is :missing { return Ledger.new() }
     fail unusable("{e.unquoted()}")
@@ -41,12 +64,26 @@ pub fn load(folder: Path) -> Ledger fails Failure {
   json.decode_saved<Ledger>(saved) catch e { fail unusable("{path.display()} is damaged: {e}") }
 }
 
-// Hold the lock from before the load. What's saved survives a power cut once this returns.
-pub fn save(folder: Path, book: Ledger) fails Failure {
+pub fn Lock.load(self) -> Ledger fails Failure {
   claim if succeeds {
-    any io.save(_, _, is_durable) returned _ { is_durable }
+    last read(folder) returned book and folder == @folder and book == result
+  }
+
+  read(@folder)
+}
+
+// What's saved survives a power cut once this returns.
+pub fn Lock.save(self, book: Ledger) fails Failure {
+  claim never uses files except [io.save]
+  claim if succeeds { io.save returned _ }
+  claim before io.save(path, bytes, is_durable) {
+    path == ledger_path(@folder) and is_durable and json.means_as_saved(bytes, book)
   }
 
   text = json.pretty(json.encode(book))
-  io.save("{folder}/ledger.json", "{text}\n") catch e { fail unusable("{e.unquoted()}") }
+  io.save(ledger_path(@folder), "{text}\n") catch e { fail unusable("{e.unquoted()}") }
 }
+
+fn ledger_path(folder: Path) -> Path { "{folder}/ledger.json" }
+
+fn lock_path(folder: Path) -> Path { "{folder}/ledger.lock" }

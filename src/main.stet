@@ -36,7 +36,7 @@ fn run(command: Command) fails Failure {
     :sheet(folder) => print(time_sheet.write(voyage.load(folder.path())))
     :check(folder) => check_claim(folder.path())
     :send(folder) => send_claim(folder.path())
-    :ledger => print(ledger_file.load(ledger_file.find_folder()).listing())
+    :ledger => print(ledger_file.read(ledger_file.find_folder()).listing())
     :settle(number, finding) => settle(number, finding)
   }
 }
@@ -44,7 +44,7 @@ fn run(command: Command) fails Failure {
 fn check_claim(folder: Path) fails Failure {
   papers = dossier.load(folder)
   sailed = papers.sailed
-  dispatch.check_ready(papers, ledger_file.load(ledger_file.find_folder()))
+  dispatch.check_ready(papers, ledger_file.read(ledger_file.find_folder()))
   print("{sailed.terms.title()}: {sailed.amount_text()} can be claimed before {sailed.deadline}\n")
 }
 
@@ -56,7 +56,7 @@ fn send_claim(folder: Path) fails Failure {
   // Whatever can be refused now is refused before the clerk spends time on the letter.
   papers = dossier.load(folder)
   ledger_folder = ledger_file.find_folder()
-  dispatch.check_ready(papers, ledger_file.load(ledger_folder))
+  dispatch.check_ready(papers, ledger_file.read(ledger_folder))
   office = post.Office.from_settings()
 
   draft = message.draft_letter(papers)
@@ -73,11 +73,10 @@ fn send_claim(folder: Path) fails Failure {
 }
 
 fn settle(number: Int, finding: Finding) fails Failure {
-  folder = ledger_file.find_folder()
-  _lock = ledger_file.lock(folder)
-  var book = ledger_file.load(folder)
+  lock = ledger_file.lock(ledger_file.find_folder())
+  var book = lock.load()
   book.settle(number, if finding is :sent { :sent } else { :not_sent }, "settled by hand")
-  ledger_file.save(folder, book)
+  lock.save(book)
 }
 
 fn print(text: Str) fails Failure {

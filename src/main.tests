@@ -212,6 +212,13 @@ test "a ledger's folder that's missing isn't taken for an empty one" with scenar
   })
 }
 
+test "no folder is assumed for the ledger" with scenarios {
+  scenarios.run(main, autostart: false, () => {
+    expect run_command(each("ledger", "settle 1 sent"))
+      == stopped(2, "set DEMURRAGE_LEDGER to the folder that the ledger is kept in")
+  })
+}
+
 test "of two clerks who settle an attempt at once, one is refused" with scenarios {
   in_office(() => {
     write_file("books/ledger.json", unconfirmed_ledger)
@@ -291,6 +298,20 @@ test "a mail is withheld if the deadline passes after its attempt is recorded" w
     expect sending.wait_for_exit(1m) == 1
     expect sending.stderr().ends_with("passed while the mail was going out, so it was withheld\n")
     expect mails() == [] and outcomes() == [:not_sent]
+  })
+}
+
+test "an attempt can't be settled while its mail is going out" with scenarios {
+  in_office(() => {
+    set_peer("smtp", :slow(5s))
+    sending = start_command("send v", piped_input: "y\n")
+    expect becomes_true(1m, () => outcomes() == [:unconfirmed])
+
+    settling = start_command("settle 1 not-sent")
+    expect sending.wait_for_exit(10m) == 0
+    expect settling.wait_for_exit(1m) == 1
+    expect settling.stderr() == "demurrage: refused: attempt 1 is already recorded as sent\n"
+    expect mails().size == 1 and outcomes() == [:sent]
   })
 }
 

@@ -43,14 +43,21 @@ pub fn Office.deliver(self, take email: smtp.Mail, deadline: Stamp) -> Delivery 
   claim never uses network except [mail.try_send_smtp_if]
   claim mail.try_send_smtp_if.calls.size <= 1
   claim before mail.try_send_smtp_if(m: handed_over) { identical(handed_over, old email) }
+  claim before may_finish(checked) { checked == deadline }
+
+  // A mail is called sent only if the relay accepted it. It's called unsent only if its final line
+  // was never let go, or the failure is known to have had no effect.
+  claim last mail.try_send_smtp_if returned verdict and match result {
+    :sent => verdict is :done(_)
+    :too_late | :not_sent(_) => may_finish never returned true or had_no_effect(verdict)
+    :unknown(_) => verdict is not :done(_)
+  }
 
   var was_in_time: Bool? = none
   verdict = mail.try_send_smtp_if(@relay, "", email, confirm: () => {
-    claim if succeeds and result {
-      last Clock.now returned now and time_bar.is_in_time(now, deadline)
-    }
+    claim if succeeds { last may_finish returned is_allowed and result == is_allowed }
 
-    is_in_time = time_bar.is_in_time(Clock.now(), deadline)
+    is_in_time = may_finish(deadline)
     was_in_time = is_in_time
     is_in_time
   })
@@ -66,5 +73,18 @@ pub fn Office.deliver(self, take email: smtp.Mail, deadline: Stamp) -> Delivery 
         :unknown(e.operator_message())
       }
     }
+  }
+}
+
+fn may_finish(deadline: Stamp) -> Bool {
+  claim last Clock.now returned now and result == time_bar.is_in_time(now, deadline)
+
+  time_bar.is_in_time(Clock.now(), deadline)
+}
+
+spec fn had_no_effect(verdict: error.Verdict<Text>) -> Bool {
+  match verdict {
+    :give_up(e, _) | :retry(e) | :busy(e) => e.had_no_effect()
+    :done(_) | :outcome_unknown(_) => false
   }
 }
