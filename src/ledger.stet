@@ -46,6 +46,40 @@ pub spec fn Ledger.has_claimed(self, vessel: Str, voyage: Str) -> Bool {
   any attempt in @attempts { attempt.claims(vessel, voyage) }
 }
 
+// No attempt is lost, only an unconfirmed one is settled, and a new one is for an unclaimed voyage.
+pub spec fn Ledger.may_follow(self, was: Ledger) -> Bool {
+  was.attempts.size <= @attempts.size <= was.attempts.size + 1
+    and (every index, earlier in was.attempts {
+      later = @attempts[index]
+      later == earlier
+        or (earlier.outcome is :unconfirmed
+          and later == Attempt { ..earlier, outcome: later.outcome, note: later.note })
+    })
+    and every added in @attempts[was.attempts.size..] {
+      not was.has_claimed(added.vessel, added.voyage)
+    }
+}
+
+// However the ledger changes, a voyage that was sent stays claimed, and none is claimed twice.
+pub proof fn nothing_is_claimed_twice(was: Ledger, book: Ledger, vessel: Str, voyage: Str) {
+  require book.may_follow(was)
+
+  claim every earlier in was.attempts {
+    if earlier.outcome is :sent and earlier.claims(vessel, voyage) {
+      book.has_claimed(vessel, voyage)
+    }
+  }
+
+  claim if book.has_claimed_twice(vessel, voyage) { was.has_claimed_twice(vessel, voyage) }
+}
+
+spec fn Ledger.has_claimed_twice(self, vessel: Str, voyage: Str) -> Bool {
+  any later in 0..@attempts.size {
+    @attempts[later].claims(vessel, voyage)
+      and any earlier in 0..later { @attempts[earlier].claims(vessel, voyage) }
+  }
+}
+
 pub fn Ledger.check_unclaimed(self, vessel: Str, voyage: Str) fails Failure {
   claim fails == @has_claimed(vessel, voyage)
 

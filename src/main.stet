@@ -17,6 +17,26 @@ import ./voyage
 // editor is excepted because a child's streams count as connections.
 claim never uses network except [dispatch.send, user.any_editor]
 
+// Every command changes the ledger only as its rules allow, from what it loaded under the same
+// lock.
+claim before ledger_file.Lock.save(_, saved) {
+  last ledger_file.Lock.load returned was and saved.may_follow(was)
+}
+
+claim before ledger_file.lock(folder) {
+  last ledger_file.find_folder returned found and folder == found and ledger_file.lock never called
+}
+
+claim never uses io.File.unlock
+
+claim never uses files except [
+  files.read,
+  ledger_file.lock,
+  ledger_file.Lock.save,
+  review.edit_letter,
+  review.keep_letter,
+]
+
 // Works out and mails demurrage claims from voyage folders.
 data Options { command: Command }
 
@@ -49,8 +69,14 @@ fn check_claim(folder: Path) fails Failure {
 }
 
 fn send_claim(folder: Path) fails Failure {
-  claim before dispatch.send(_, letter, _, _) {
-    last review.edit_letter returned edited and edited == letter and review.approve returned _
+  // What's sent is this folder's claim, with the letter that the clerk edited and then approved.
+  claim before dispatch.send(papers, letter, _, _) {
+    last dossier.load(from) returned loaded
+      and from == folder
+      and loaded == papers
+      and last review.edit_letter returned edited
+      and edited == letter
+      and review.approve(papers, letter) returned _
   }
 
   // Whatever can be refused now is refused before the clerk spends time on the letter.
@@ -73,6 +99,23 @@ fn send_claim(folder: Path) fails Failure {
 }
 
 fn settle(number: Int, finding: Finding) fails Failure {
+  claim if succeeds { ledger_file.Lock.save returned _ }
+
+  // The only attempt that changes is the one that the clerk named, as the clerk found it.
+  claim before ledger_file.Lock.save(_, saved) {
+    last ledger_file.Lock.load returned was
+      and saved.attempts.size == was.attempts.size
+      and every index, attempt in saved.attempts {
+        if index != number - 1 {
+          attempt == was.attempts[index]
+        } else if finding is :sent {
+          attempt.outcome is :sent
+        } else {
+          attempt.outcome is :not_sent
+        }
+      }
+  }
+
   lock = ledger_file.lock(ledger_file.find_folder())
   var book = lock.load()
   book.settle(number, if finding is :sent { :sent } else { :not_sent }, "settled by hand")

@@ -29,6 +29,10 @@ pub fn edit_letter(draft: Str) -> Text fails Failure {
 
 // Some editors return at once, before the clerk has read anything. So closing one isn't consent.
 pub fn approve(papers: Dossier, letter: Str) fails Failure {
+  claim if succeeds {
+    letter.contains(papers.sailed.amount_text()) and last ask returned true
+  }
+
   sailed = papers.sailed
   if not letter.contains(sailed.amount_text()) {
     fail failure.refused("the letter has to state the amount as {sailed.amount_text()}")
