@@ -429,6 +429,7 @@ test "an edit that stops the claim isn't lost" with scenarios {
   (planned, reason) = each(
     (Edit { original: "Yours", replacement: "Ours", exit_code: 1 }, "the editor failed"),
     (Edit { original: "32,170.13", replacement: "35,000.00" }, "state the amount as USD 32,170.13"),
+    (Edit { original: "170.13", replacement: "170.135" }, "state the amount as USD 32,170.13"),
     (Edit { original: "Yours", replacement: "Ours", minutes: 11 }, "has been time-barred"),
   )
   in_office(() => {

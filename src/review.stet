@@ -30,11 +30,11 @@ pub fn edit_letter(draft: Str) -> Text fails Failure {
 // Some editors return at once, before the clerk has read anything. So closing one isn't consent.
 pub fn approve(papers: Dossier, letter: Str) fails Failure {
   claim if succeeds {
-    letter.contains(papers.sailed.amount_text()) and last ask returned true
+    states(letter, papers.sailed.amount_text()) and last ask returned true
   }
 
   sailed = papers.sailed
-  if not letter.contains(sailed.amount_text()) {
+  if not states(letter, sailed.amount_text()) {
     fail failure.refused("the letter has to state the amount as {sailed.amount_text()}")
   }
 
@@ -49,6 +49,22 @@ pub fn approve(papers: Dossier, letter: Str) fails Failure {
   )
   if not ask("{summary}Send this claim? [y/N] ") { fail called_off("the answer wasn't yes") }
 }
+
+// With a digit after it, an amount is another amount.
+fn states(letter: Str, amount: Str) -> Bool {
+  claim if result { letter.contains(amount) }
+
+  var rest = letter
+  while rest.cut_text(amount) is (_, some(after)) {
+    if after.get(0) is not some('0'..='9') { return true }
+    rest = after[1..]
+  }
+
+  false
+}
+
+expect states(each("USD 1.50", "Pay USD 1.50.", "USD 1.505, or rather USD 1.50\n"), "USD 1.50")
+expect not states(each("", "USD 1.5", "USD 11.50", "USD 1.505"), "USD 1.50")
 
 // Saves a letter that the clerk worked on but that didn't go, and returns a sentence saying where.
 pub fn keep_letter(letter: Str) -> Text {
