@@ -8,7 +8,7 @@ import server/scenarios {
   checkpoint, mail_relay_address, power_loss, set_certificate_problem, set_disk_fault, set_peer,
   start_command, wait, move_clock, read_file, remove_file, run_command, write_file,
 }
-import ./ledger { Ledger, Outcome }
+import ./ledger { Attempt, Ledger, Outcome }
 
 const example_charter: Str = embed "../example/charter.json"
 const example_facts: Str = embed "../example/facts.csv"
@@ -106,6 +106,7 @@ test "a misspelled or impossible term isn't passed over" with scenarios {
     ("USD", "dollars", "currency"),
     ("Nordic Star", `Nordic\nStar`, "vessel"),
     ("90", "0", "days"),
+    ("90", `90, "days": 900`, "days"),
     ("claims@meridian.example", "a@meridian.example, b@meridian.example", "claims_email"),
   )
   in_office(() => {
@@ -150,6 +151,23 @@ test "every document that's missing or empty is named" with scenarios {
     expect run_command("check v") == stopped(
       1,
       "refused: documents that the time-bar clause names are missing: Statement of facts, Pumping log",
+    )
+  })
+}
+
+test "hidden files don't meet the clause, and nor does a voyage with no documents" with scenarios {
+  has_folder = each(true, false)
+  in_office(() => {
+    for (name, bytes) in example_documents {
+      if has_folder { write_file("bare/documents/.{name}", bytes) }
+    }
+
+    write_file("bare/charter.json", example_charter)
+    write_file("bare/facts.csv", example_facts)
+    expect run_command("check bare") == stopped(
+      1,
+      "refused: documents that the time-bar clause names are missing: "
+        + "Statement of facts, Notice of readiness, Pumping log",
     )
   })
 }
@@ -237,10 +255,12 @@ fn send(folder: Str = "v") -> CommandResult { run_command("send {folder}", input
 
 fn mails() -> List<OutgoingCall> { Checkpoint {}.outgoing_calls("MAIL") }
 
-fn outcomes() -> List<Outcome> {
+fn attempts() -> List<Attempt> {
   saved = read_file("books/ledger.json") else return []
-  json.decode<Ledger>(saved).attempts.map(attempt => attempt.outcome)
+  json.decode<Ledger>(saved).attempts
 }
+
+fn outcomes() -> List<Outcome> { attempts().map(attempt => attempt.outcome) }
 
 test "a claim is mailed once, even from a copy of its folder" with scenarios {
   in_office(() => {
@@ -374,6 +394,94 @@ test "clerks who send at the same time mail each voyage once" with scenarios {
 
     expect runs.map(ran => ran.exit_code).sorted() == [0, 0, 1]
     expect mails().size == 2 and outcomes() == [:sent, :sent]
+  })
+}
+
+table Trip | folder: Str | voyage: Str {
+  first    | "v"         | "12/26"
+  again    | "copy"      | "12/26"
+  second   | "next"      | "13/26"
+}
+
+table Relay | exit_code: Int | outcome: Outcome {
+  accepts   | 0              | :sent
+  is_down   | 3              | :not_sent
+  refuses   | 3              | :not_sent
+  is_silent | 4              | :unconfirmed
+}
+
+type AttemptNumber = Int where 1 <= it <= 3
+
+type Action =
+  | send(Trip, Relay)
+  | settle(AttemptNumber, was_sent: Bool)
+  | lose_or_find_log(Trip)
+  | reach_deadline
+  | lose_power
+
+type Actions = List<Action> where it.size <= 10
+
+test "the commands agree with a plain list of attempts" (actions: Actions) with scenarios {
+  set_time_limit(120s)
+  in_office(() => {
+    add_voyage("copy")
+    change_file("copy/charter.json", "MT Nordic Star", "M/T NORDIC STAR")
+    add_voyage("next")
+    change_file("next/charter.json", "12/26", "13/26")
+
+    var model = List<(Text, Outcome)>(), incomplete = List<Trip>(), is_late = false
+    for action in actions {
+      match action {
+        :send(trip, relay) => {
+          set_peer(
+            "smtp",
+            response: match relay {
+              :accepts => :ok
+              :is_down => :down
+              :refuses => :status(550)
+              :is_silent => :slow(20m)
+            },
+            optional: true,
+          )
+
+          heard = checkpoint()
+          exit_code = send(trip.folder).exit_code
+          is_claimed =
+            model.any(((voyage, outcome)) => voyage == trip.voyage and outcome != :not_sent)
+          if is_late or is_claimed or incomplete.has(trip) {
+            expect exit_code == 1 and heard.outgoing_calls("MAIL") == []
+          } else {
+            expect exit_code == relay.exit_code
+            expect heard.outgoing_calls("MAIL").size
+              == if relay.outcome is :not_sent { 0 } else { 1 }
+            model.push((trip.voyage, relay.outcome))
+          }
+        }
+        :settle(number, was_sent) => {
+          ran = run_command("settle {number} {if was_sent { "sent" } else { "not-sent" }}")
+          is_open = number <= model.size and model[number - 1].1 is :unconfirmed
+          expect ran.exit_code == if is_open { 0 } else { 1 }
+          if is_open {
+            model[number - 1].1 = if was_sent { :sent } else { :not_sent }
+          }
+        }
+        :lose_or_find_log(trip) => {
+          was_lost = incomplete.has(trip)
+          write_file(
+            "{trip.folder}/documents/pumping-log.txt",
+            if was_lost { "signed" } else { "" },
+          )
+          if was_lost { incomplete.retain(other => other != trip) } else { incomplete.push(trip) }
+        }
+        :reach_deadline => {
+          set_clock(moment(deadline))
+          is_late = true
+        }
+        :lose_power => power_loss()
+      }
+
+      expect attempts().map(attempt => (Text(attempt.voyage), attempt.outcome)) == model
+    }
   })
 }
 

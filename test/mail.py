@@ -2,6 +2,7 @@
 """Sends claims with the built program, a real editor and a relay on the loopback address."""
 import csv
 import datetime
+import decimal
 import email
 import email.policy
 import json
@@ -16,6 +17,7 @@ PROGRAM = os.environ["PROGRAM"]
 PORT = int(os.environ["PORT"])
 EXAMPLE = Path(__file__).resolve().parent.parent / "example"
 LEDGER = Path("books/ledger.json")
+CHARTERER = "Meridian Oil Trading Ltd <claims@meridian.example>"
 ENVIRONMENT = {
     "PATH": os.environ["PATH"],
     "TMPDIR": os.getcwd(),
@@ -40,7 +42,10 @@ def relay_one_mail(final_reply, seen):
     with connection, connection.makefile("rb") as lines:
         seen["outcome on connecting"] = last_outcome()
         connection.sendall(b"220 relay\r\n")
-        while lines.readline() not in (b"DATA\r\n", b""):
+        seen["recipients"] = []
+        while (line := lines.readline()) not in (b"DATA\r\n", b""):
+            if line.startswith(b"RCPT"):
+                seen["recipients"].append(line)
             connection.sendall(b"250 ok\r\n")
         connection.sendall(b"354 go on\r\n")
         data = []
@@ -69,10 +74,21 @@ def send(folder, final_reply, exit_code, outcome):
     assert last_outcome() == outcome
 
     mail = email.message_from_bytes(seen["data"], policy=email.policy.default)
+    assert [mail.get_all(name) for name in ("To", "Cc", "Bcc")] == [[CHARTERER], None, None]
+    assert seen["recipients"] == [b"RCPT TO:<claims@meridian.example>\r\n"]
     assert mail.get_body().get_content().rstrip().endswith("P.S. Reviewed.")
     attached = {part.get_filename(): part.get_payload(decode=True) for part in mail.iter_attachments()}
     expected = {path.name: path.read_bytes() for path in Path(folder, "documents").iterdir()}
     assert attached == {"demurrage-time-sheet.txt": run(0, "sheet", folder), **expected}
+
+    # The subject, the letter, the time sheet and the ledger all give one amount.
+    attempt = json.loads(LEDGER.read_text(), parse_float=decimal.Decimal)["attempts"][-1]
+    amount = f"{attempt['currency']} {attempt['amount']:,.2f}"
+    assert mail["Subject"].endswith(f", {amount}")
+    for text in mail.get_body().get_content(), attached["demurrage-time-sheet.txt"].decode():
+        assert f"Demurrage due      {amount}" in text.splitlines()
+    assert mail["Message-ID"] == f"<{attempt['message_id']}>"
+    assert attempt["attachments"] == list(attached)
 
 
 def make_voyage(folder):
@@ -96,24 +112,26 @@ os.mkdir("books")
 make_voyage("a1")
 Path("a1/documents/protest på kaia.pdf").write_bytes(bytes(range(256)) + b"\r\n.\r\n")
 send("a1", b"451 try later", 3, "not_sent")
+send("a1", b"421 shutting down", 3, "not_sent")
+send("a1", b"552 too large", 3, "not_sent")
 send("a1", b"554 it looks like spam", 3, "not_sent")
 send("a1", b"250 taken", 0, "sent")
 run(1, "send", "a1")
 
 # A relay that hangs up, or whose answer makes no sense, may have delivered it.
-for folder, final_reply in [("b1", None), ("b2", b"pardon?")]:
+for folder, final_reply in [("b1", None), ("b2", b"pardon?"), ("b3", b"354 go on"), ("b4", b"250-ta")]:
     make_voyage(folder)
     send(folder, final_reply, 4, "unconfirmed")
     run(1, "send", folder)
 
 # Any reply that begins with 2 is a success (RFC 5321, 4.2), even one that isn't defined.
-make_voyage("b3")
-send("b3", b"299 odd", 0, "sent")
-run(1, "send", "b3")
+make_voyage("c1")
+send("c1", b"299 odd", 0, "sent")
+run(1, "send", "c1")
 
 # Far more than any office has: 20,000 earlier claims, 3,000 delays and 30 MB of scans.
 book = json.loads(LEDGER.read_text())
-book["attempts"] += [{**book["attempts"][2], "voyage": f"old {number}"} for number in range(20_000)]
+book["attempts"] += [{**book["attempts"][4], "voyage": f"old {number}"} for number in range(20_000)]
 LEDGER.write_text(json.dumps(book))
 
 rows = make_voyage("large")
@@ -125,6 +143,6 @@ with open("large/facts.csv", "a") as facts:
         facts.write(f"Ras Tanura,{cause},{at},{at + datetime.timedelta(minutes=1)}\n")
 Path("large/documents/scans.pdf").write_bytes(os.urandom(30_000_000))
 send("large", b"250 taken", 0, "sent")
-assert len(run(0, "ledger").splitlines()) == 1 + 6 + 20_000 + 1
-run(0, "settle", "4", "not-sent")
+assert len(run(0, "ledger").splitlines()) == 1 + 10 + 20_000 + 1
+run(0, "settle", "6", "not-sent")
 run(0, "check", "b1")
