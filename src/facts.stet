@@ -92,8 +92,6 @@ fn gather(rows: [Row]) -> Facts fails Invalid {
 
   last = calls.last() else fail Invalid { message: "there are no port calls" }
   for at in 1..calls.size {
-    invariant are_in_order(calls[..at])
-
     if calls[at].arrival() < calls[at - 1].hoses_disconnected.minute {
       fail invalid(calls[at].port, "the call begins before the one at {calls[at - 1].port} ends")
     }

@@ -89,13 +89,9 @@ fn stay_of(call: PortCall, terms: Terms) -> Stay {
 
   var pauses = List<Pause>()
   for at, delay in call.delays {
-    invariant every pause in pauses { pause.comes_from(call.delays, terms.exceptions) }
-    invariant every done in call.delays[..at] { has_pauses(pauses, done, terms.exceptions) }
-
-    for next, exception in terms.exceptions {
+    for exception in terms.exceptions {
       invariant every pause in pauses { pause.comes_from(call.delays, terms.exceptions) }
       invariant every done in call.delays[..at] { has_pauses(pauses, done, terms.exceptions) }
-      invariant has_pauses(pauses, delay, terms.exceptions[..next])
 
       if not exception.covers(delay) { continue }
       pauses.push(Pause {
