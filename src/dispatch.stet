@@ -49,10 +49,13 @@ pub fn send(papers: Dossier, letter: Str, office: Office, ledger_folder: Path) -
       }
   }
 
-  // What's saved of the attempt is never more than is known of its mail.
+  // Each save has this attempt, and never says more of it than is known.
   claim before Lock.save(_, saved) {
     last Lock.load returned was
+      and saved.attempts.starts_with(was.attempts)
       and saved.attempts.size == was.attempts.size + 1
+      and last message.compose returned email
+      and is_record_of(saved.attempts[was.attempts.size], email, papers)
       and match saved.attempts[was.attempts.size].outcome {
         :unconfirmed => Office.deliver never called
         :sent => Office.deliver returned :sent
@@ -60,7 +63,7 @@ pub fn send(papers: Dossier, letter: Str, office: Office, ledger_folder: Path) -
       }
   }
 
-  // So is what the clerk is told.
+  // Nor is the clerk told that a mail was sent unless it was, or to try again if it may have been.
   claim if succeeds {
     Office.deliver returned :sent
       and last Lock.save(_, saved) returned _
@@ -117,7 +120,6 @@ spec fn is_record_of(attempt: Attempt, email: smtp.Mail, papers: Dossier) -> Boo
     and attempt.currency == terms.demurrage_rate.currency
     and attempt.message_id == email.message_id
     and attempt.attachments == email.attachments.map(file => file.name)
-    and attempt.outcome is :unconfirmed
 }
 
 fn new_attempt(papers: Dossier, email: smtp.Mail, message_id: Str, now: Moment) -> Attempt {
