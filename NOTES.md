@@ -5,6 +5,7 @@
 - **Is a voyage "claimed" when nobody knows whether its mail went?** Here it is, until the clerk has checked with the mail relay and settled the attempt. An attempt that's known to have failed doesn't count, or a relay that's down would cost the owner the claim.
 - **Which laytime terms have to be supported?** Here they're the usual tanker ones: running hours shared by all ports, notice time, and exceptions that stop the clock. There's no time at half rate, and no pumping warranty.
 - **What identifies a voyage?** Here it's the vessel's name and the voyage number in charter.json. So "Nordic Star" and "MT Nordic Star" are two vessels, 012 and 12 are two voyages, and a voyage with two charterers can only be claimed once.
+- **Should a new ledger have to be started by a command?** Here a folder with no ledger.json has no claims. So if that file is deleted, or the folder is the empty mount point of a shared drive, a voyage can be mailed again.
 
 ## Rules that must always hold
 1. No claim goes out without every document that the time-bar clause names.
@@ -23,6 +24,7 @@
 - With several discharge ports, the deadline is counted from the last.
 - A claim is refused if it comes to less than a cent, or if its statement of facts ends in the future.
 - An unknown field in charter.json is an error, so that a misspelled term isn't ignored.
+- A name that the clause lists twice is met by one file, so a document that's needed from each port needs a name for each.
 - An empty file doesn't meet the time-bar clause, and nor does the time sheet that the tool makes. In documents/, hidden files are skipped and a subfolder is an error.
 - An emptied letter or a failed editor calls the claim off. A letter that no longer states the amount is refused.
 - If a send stops after the letter was edited, the letter is kept in the temporary folder, and the message says where.
