@@ -172,6 +172,15 @@ test "hidden files don't meet the clause, and nor does a voyage with no document
   })
 }
 
+test "the lock file that Excel leaves isn't taken for the spreadsheet" with scenarios {
+  in_office(() => {
+    remove_file("v/documents/pumping-log.txt")
+    write_file("v/documents/~$Pumping log.xlsx", "the clerk's user name")
+    expect run_command("check v")
+      == stopped(1, "refused: documents that the time-bar clause names are missing: Pumping log")
+  })
+}
+
 test "a subfolder of documents isn't silently left out" with scenarios {
   in_office(() => {
     write_file("v/documents/protests/terminal.pdf", "signed")

@@ -41,3 +41,8 @@ test "one file doesn't do for two documents that are told apart by a number" {
   expect clause.missing([signed("log {first}.pdf")]) == ["log {second}"]
   expect clause.missing([signed("log.pdf")]) == clause.documents
 }
+
+test "a number after a full stop isn't an extension" {
+  clause = Clause { days: 90, documents: ["Annex 1", "Annex 1.2"] }
+  expect clause.missing([signed("Annex 1.2")]) == ["Annex 1"]
+}
