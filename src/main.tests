@@ -181,6 +181,41 @@ test "the lock file that Excel leaves isn't taken for the spreadsheet" with scen
   })
 }
 
+// How programs name the files that they leave beside one that's being worked on.
+table Leftover | prefix: Str | suffix: Str {
+  office_lock  | "~$"        | ""
+  libre_lock   | ".~lock."   | "#"
+  backup       | ""          | "~"
+  autosave     | "#"         | "#"
+  swap         | "."         | ".swp"
+  mac_details  | "._"        | ""
+}
+
+test "what other programs leave in documents changes nothing about a claim" (
+  leftovers: List<(Leftover, u8)>,
+  lost: u8?,
+) with scenarios {
+  in_office(() => {
+    file_names = example_documents.map(((name, _)) => Text(name))
+    if lost is some(at) {
+      remove_file("v/documents/{file_names[Int(at) % file_names.size]}")
+    }
+
+    checked = run_command("check v")
+
+    for (leftover, at) in leftovers {
+      name = file_names[Int(at) % file_names.size]
+      write_file("v/documents/{leftover.prefix}{name}{leftover.suffix}", "left over")
+    }
+
+    expect run_command("check v") == checked
+    expect send().exit_code == checked.exit_code
+    for attempt in attempts() {
+      expect attempt.attachments[1..].all(name => file_names.has(name))
+    }
+  })
+}
+
 test "a subfolder of documents isn't silently left out" with scenarios {
   in_office(() => {
     write_file("v/documents/protests/terminal.pdf", "signed")

@@ -46,3 +46,9 @@ test "a number after a full stop isn't an extension" {
   clause = Clause { days: 90, documents: ["Annex 1", "Annex 1.2"] }
   expect clause.missing([signed("Annex 1.2")]) == ["Annex 1"]
 }
+
+test "a file whose name goes on is another document, with or without an extension" {
+  more = each(" ", "-", "_", ".", ". ") + each("2", "2026", "first draft", "v2 (old)")
+  clause = Clause { days: 90, documents: ["log 1"] }
+  expect clause.missing([signed("log 1{more}{each("", ".pdf", ".7z")}")]) == ["log 1"]
+}
