@@ -25,7 +25,8 @@
 - A claim is refused if it comes to less than a cent, or if its statement of facts ends in the future.
 - An unknown field in charter.json is an error, so that a misspelled term isn't ignored.
 - A name that the clause lists twice is met by one file, so a document that's needed from each port needs a name for each.
-- An empty file doesn't meet the time-bar clause, and nor does the time sheet that the tool makes. In documents/, hidden files are skipped and a subfolder is an error.
+- An empty file doesn't meet the time-bar clause, and nor does the time sheet that the tool makes. A file's extension is one word with a letter in it, so "Annex 1.2" isn't "Annex 1".
+- In documents/, hidden files, Office's lock files (`~$log.xlsx`) and editors' backups (`log.txt~`, `#log.txt#`) are skipped, and a subfolder is an error.
 - An emptied letter or a failed editor calls the claim off. A letter that no longer states the amount is refused.
 - If a send stops after the letter was edited, the letter is kept in the temporary folder, and the message says where.
 - The ledger's folder has to exist already, and a damaged ledger stops every command that needs it.

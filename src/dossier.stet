@@ -58,7 +58,7 @@ fn read_documents(folder: Path) -> List<Document> fails io.Error | Failure {
 
   var documents = List<Document>()
   for name in file_names {
-    if name.starts_with(".") { continue }
+    if is_leftover(name) { continue }
     path: Path = "{folder}/{name}"
     if io.stat(path)?.kind != :file {
       fail unusable("{path.display()}: only a file can be attached")
@@ -69,3 +69,14 @@ fn read_documents(folder: Path) -> List<Document> fails io.Error | Failure {
 
   documents
 }
+
+// Hidden files, Office's lock files, and editors' backups and autosaves. They're named after a
+// document but for some punctuation, so they would otherwise be taken for it.
+fn is_leftover(name: Str) -> Bool {
+  name.starts_with(".")
+    or name.starts_with("~$")
+    or name.ends_with("~")
+    or (name.starts_with("#") and name.ends_with("#"))
+}
+
+expect not is_leftover(each("#1 tank log.pdf", "Log #", "~log.pdf", "$ invoice.pdf"))

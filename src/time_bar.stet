@@ -45,6 +45,13 @@ pub spec fn Clause.is_met_by(self, documents: [Document]) -> Bool {
 pub fn Document.answers_to(self, name: Str) -> Bool {
   claim if result { @bytes.size > 0 }
 
-  (stem, _) = @name.cut_last('.')
-  @bytes.size > 0 and (names.key(stem) == names.key(name) or names.key(@name) == names.key(name))
+  wanted = names.key(name)
+  @bytes.size > 0 and (names.key(stem(@name)) == wanted or names.key(@name) == wanted)
+}
+
+// An extension is one word with a letter in it, so "Annex 1.2" and "Log. Draft" have none.
+fn stem(file_name: Str) -> Str {
+  (start, some(ending)) = file_name.cut_last('.') else return file_name
+  is_word = ending.bytes.all(byte => byte.is_letter() or byte.is_digit())
+  if is_word and ending.bytes.any(byte => byte.is_letter()) { start } else { file_name }
 }
