@@ -379,6 +379,24 @@ test "an attempt can't be settled while its mail is going out" with scenarios {
   })
 }
 
+test "a slow send doesn't erase a claim that was made after its lock was removed" with scenarios {
+  in_office(() => {
+    add_voyage("next")
+    change_file("next/charter.json", "12/26", "13/26")
+    set_peer("smtp", :slow(1m))
+    sending = start_command("send v", piped_input: "y\n")
+    expect becomes_true(5m, () => mails().size == 1)
+
+    // A second clerk takes the lock's file for a stale one.
+    remove_file("books/ledger.lock")
+    set_peer("smtp", :ok)
+    expect send("next").exit_code == 0 and sending.exit_code() is none
+
+    expect sending.wait_for_exit(10m) is not none
+    expect send("next").exit_code == 1 and mails().size == 2
+  })
+}
+
 test "a claim that the relay didn't take can be sent again" with scenarios {
   in_office(() => {
     set_peer("smtp", each(:down, :status(451), :status(550)))
