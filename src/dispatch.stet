@@ -63,6 +63,13 @@ pub fn send(papers: Dossier, letter: Str, office: Office, ledger_folder: Path) -
       }
   }
 
+  // A relay can take minutes, so what's saved after it loses nothing that the ledger has by then.
+  claim before Lock.save(_, saved) {
+    after Office.deliver returned _ {
+      last ledger_file.read returned found and saved.may_follow(found)
+    }
+  }
+
   // Nor is the clerk told that a mail was sent unless it was, or to try again if it may have been.
   claim if succeeds {
     Office.deliver returned :sent
