@@ -147,8 +147,15 @@ fn new_attempt(papers: Dossier, email: smtp.Mail, message_id: Str, now: Moment) 
 // Saves an outcome that's known. If that fails, the clerk is told how to record it.
 fn conclude(lock: Lock, take book: Ledger, number: Int, outcome: ledger.Outcome, note: Str)
     fails Failure {
-  book.settle(number, outcome, note)
-  lock.save(book) catch e {
+  {
+    // The lock doesn't stop a person who edits the ledger, or who removes the lock's file.
+    if ledger_file.read(lock.folder) != book {
+      fail failure.unusable("it was changed meanwhile, so check that it still lists this attempt")
+    }
+
+    book.settle(number, outcome, note)
+    lock.save(book)
+  } catch e {
     fail Failure {
       kind: :unconfirmed,
       message: "the claim was {outcome.label}, but the ledger couldn't be told: {e.message}. "

@@ -392,7 +392,9 @@ test "a slow send doesn't erase a claim that was made after its lock was removed
     set_peer("smtp", :ok)
     expect send("next").exit_code == 0 and sending.exit_code() is none
 
-    expect sending.wait_for_exit(10m) is not none
+    expect sending.wait_for_exit(10m) == 4
+    expect sending.stderr().ends_with("Run \"demurrage settle 1 sent\"\n")
+    expect outcomes() == [:unconfirmed, :sent]
     expect send("next").exit_code == 1 and mails().size == 2
   })
 }
