@@ -22,6 +22,13 @@ test "a voyage that was or may have been claimed is refused, however it's spelle
   expect book.record(attempt_on("MT Nordic Sun", "12/26")) == 3
 }
 
+test "a voyage isn't claimed again in Turkish capitals, or in full-width letters" {
+  var book = Ledger.new()
+  expect book.record(attempt_on("Bandırma", "12A")) == 1
+  expect book.record(attempt_on("BANDIRMA", "12A")) fails Failure { kind: :refused, .. }
+  expect book.record(attempt_on("Bandırma", "１２Ａ")) fails Failure { kind: :refused, .. }
+}
+
 test "an attempt that wasn't sent stays in the ledger, and allows one more" {
   var book = Ledger.new()
   attempt = attempt_on("Aurora", "7")
