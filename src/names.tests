@@ -36,3 +36,19 @@ test "case and punctuation never make a new name, and one more word always does"
   expect key(retyped) == key(plain)
   expect key("{retyped} {extra.capital}") != key(plain)
 }
+
+fn letters() -> List<Text> {
+  var found = List<Text>()
+  for code in 0..0x2_0000 {
+    if Char.of(u32(code)) is some(char) and unicode.is_letter(char) { found.push("{char}") }
+  }
+
+  found
+}
+
+test "no letter makes a new name by its case or its width" {
+  for letter in letters() {
+    retyped = [unicode.upper(letter), unicode.lower(letter), unicode.nfkc(letter)]
+    for other in retyped { expect key("a{other}a") == key("a{letter}a") }
+  }
+}
