@@ -14,7 +14,7 @@ fn is_significant(char: Char) -> Bool { char.is_digit() or unicode.is_letter(cha
 // but keeps two numbers apart, since voyage 1/23 isn't voyage 12/3.
 pub fn key(name: Str) -> Text {
   var kept = "", is_after_digit = false, is_after_gap = false
-  for char in unicode.name_key(with_plain_numbers(name)).chars {
+  for char in unicode.name_key(in_plain_forms(name)).chars {
     if not unicode.is_letter(char) and not is_number(char) {
       is_after_gap = true
       continue
@@ -28,14 +28,16 @@ pub fn key(name: Str) -> Text {
   kept
 }
 
-// Writes the digits of any script as 0 to 9, and spells out a numeral such as Ⅱ.
-fn with_plain_numbers(name: Str) -> Text {
+// Writes the digits of any script as 0 to 9, and the likes of Ⅱ and Ａ in ordinary letters. Symbols
+// are left alone, or ™ would come to count. The Turkish ı becomes i, since I is the capital of
+// both.
+fn in_plain_forms(name: Str) -> Text {
   var plain = ""
   for char in name.chars {
     if unicode.digit_value(char) is some(digit) {
       plain.add_int(digit)
-    } else if is_number(char) {
-      plain.add(unicode.nfkc("{char}"))
+    } else if is_number(char) or unicode.is_letter(char) {
+      plain.add(unicode.nfkc("{char}").replace("ı", "i"))
     } else {
       plain.push_char(char)
     }

@@ -2,6 +2,7 @@ expect key("M/T Nordic Star ") == key("mt nordic-star")
 expect key("V.12/26") == key("v12-26")
 expect key("ÅSGARD") == key("A\u{30a}sgard")
 expect key("İZMİR") == key("izmir")
+expect key("Star™ №12") == key("star 12")
 expect key("1/23") != key("12/3")
 expect Name.of(each("", " - ", "two\nlines")) is none
 
