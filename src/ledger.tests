@@ -53,3 +53,9 @@ test "only an unconfirmed attempt can be settled" {
   number = each(Int.min_value(), 0, 2)
   expect book.settle(number, :sent, "") fails refused("the ledger has no attempt {number}")
 }
+
+test "sister ships that are told apart by a vowel sign are claimed apart" {
+  var book = Ledger.new()
+  expect book.record(attempt_on("सागर", "7")) == 1
+  expect book.record(attempt_on("सागरी", "7")) == 2
+}

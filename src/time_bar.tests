@@ -52,3 +52,9 @@ test "a file whose name goes on is another document, with or without an extensio
   clause = Clause { days: 90, documents: ["log 1"] }
   expect clause.missing([signed("log 1{more}{each("", ".pdf", ".7z")}")]) == ["log 1"]
 }
+
+test "one file doesn't do for two documents that are told apart by a vowel sign" {
+  (first, second) = each(("बिल", "बोल"), ("ใบรับ", "ใบรบ"))
+  clause = Clause { days: 90, documents: [first, second] }
+  expect clause.missing([signed("{first}.pdf")]) == [second]
+}
