@@ -53,3 +53,21 @@ test "no letter makes a new name by its case or its width" {
     for other in retyped { expect key("a{other}a") == key("a{letter}a") }
   }
 }
+
+test "every sign counts, in the scripts of South and Southeast Asia" {
+  consonant = each("क", "ক", "ਕ", "ક", "କ", "க", "క", "ಕ", "ക", "ක", "ก", "ກ", "ཀ", "က", "ក")
+  first = Int(consonant.char_list()[0]) / 128 * 128
+  for code in first..first + 128 {
+    some(sign) = Char.of(u32(code)) else continue
+    if unicode.category(sign) is :nonspacing_mark | :spacing_mark {
+      expect key("{consonant}{sign}") != key(consonant)
+    }
+  }
+}
+
+test "marks that a writer may leave out don't make a new name" {
+  expect key("نَجْم") == key("نجم")
+  expect key("כּוֹכָב") == key("כוכב")
+  expect key("Звезда\u{301}") == key("звезда")
+  expect key("葛\u{e0100}") == key("葛")
+}
