@@ -16,7 +16,7 @@
 6. The ledger records the attempt before any message is sent.
 
 ## Other rules
-- Names of ports, causes, documents, vessels and voyages are compared without case, spaces or punctuation, except that two numbers stay apart: 1/23 isn't 12/3. A number counts in any script, so ２ is 2 and Ⅱ is II. Likewise Ａ is A, and the Turkish ı and İ are i. A mark that's written apart from its letter, such as a Thai tone mark, is ignored.
+- Names of ports, causes, documents, vessels and voyages are compared without case, spaces or punctuation, except that two numbers stay apart: 1/23 isn't 12/3. A number counts in any script, so ２ is 2 and Ⅱ is II. Likewise Ａ is A, and the Turkish ı and İ are i. Accents count, and so do the vowel and tone signs of scripts such as Hindi and Thai. Optional marks, such as Arabic vowels, don't.
 - At each port, time runs from the end of the notice time or from all fast, whichever is first, until the hoses are disconnected.
 - The vessel is on demurrage from the minute that laytime is used up, so an ordinary exception that begins at that minute counts.
 - Delays may overlap, and the part of one that's outside its port's running time is ignored.

@@ -15,7 +15,7 @@ fn is_significant(char: Char) -> Bool { char.is_digit() or unicode.is_letter(cha
 pub fn key(name: Str) -> Text {
   var kept = "", is_after_digit = false, is_after_gap = false
   for char in unicode.name_key(in_plain_forms(name)).chars {
-    if not unicode.is_letter(char) and not is_number(char) {
+    if not (unicode.is_letter(char) or is_number(char) or is_spelling_mark(char)) {
       is_after_gap = true
       continue
     }
@@ -48,4 +48,11 @@ fn in_plain_forms(name: Str) -> Text {
 
 fn is_number(char: Char) -> Bool {
   unicode.category(char) is :decimal_number | :letter_number | :other_number
+}
+
+// From Devanagari to Myanmar, and in Khmer, most vowels are marks. Elsewhere a mark that doesn't
+// join its letter is one that a writer may leave out, as in Arabic.
+fn is_spelling_mark(char: Char) -> Bool {
+  char is '\u{900}'..='\u{109f}' | '\u{1780}'..='\u{17ff}'
+    and unicode.category(char) is :nonspacing_mark | :spacing_mark
 }
