@@ -4,9 +4,10 @@ import json
 import tasks
 import time
 import server/scenarios {
-  Checkpoint, CommandResult, OutgoingCall, becomes_true, check_all_or_nothing, check_concurrent,
-  checkpoint, mail_relay_address, power_loss, set_certificate_problem, set_disk_fault, set_peer,
-  start_command, wait, move_clock, read_file, remove_file, run_command, write_file,
+  Checkpoint, CommandResult, HostProcess, OutgoingCall, becomes_true, check_all_or_nothing,
+  check_concurrent, checkpoint, mail_relay_address, power_loss, set_certificate_problem,
+  set_disk_fault, set_peer, start_command, wait, move_clock, read_file, remove_file, run_command,
+  write_file,
 }
 import ./ledger { Attempt, Ledger, Outcome }
 
@@ -625,6 +626,31 @@ test "a claim that was sent while another clerk was editing it isn't sent again"
     slow.type_text("y\n")
     expect slow.wait_for_exit(10m) == 1 and slow.stderr().contains("already claimed")
     expect mails().size == 1
+  })
+}
+
+// Starts a send, and lets it get as far as its question.
+fn send_until_asked() -> HostProcess {
+  sending = start_command("send v")
+  expect becomes_true(1m, () => sending.stdout().ends_with("[y/N] "))
+  sending
+}
+
+test "a claim isn't sent as it was before the clerk corrected its folder" with scenarios {
+  (path, original, replacement) = each(
+    ("v/documents/pumping-log.txt", "pumping log", "pumping log, countersigned"),
+    ("v/facts.csv", "2026-12-27 15:08", "2026-12-27 14:08"),
+    ("v/charter.json", "claims@", "demurrage@"),
+  )
+  in_office(() => {
+    sending = send_until_asked()
+    change_file(path, original, replacement)
+    sending.type_text("y\n")
+    expect sending.wait_for_exit(1m) == 1
+    expect sending.stderr()
+      == "demurrage: refused: the voyage's folder changed during the review, so run send again\n"
+    expect mails() == [] and outcomes() == []
+    expect send().exit_code == 0
   })
 }
 
