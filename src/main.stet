@@ -79,6 +79,11 @@ fn send_claim(folder: Path) fails Failure {
       and review.approve(papers, letter) returned _
   }
 
+  // The review can take hours, so the claim is the one that's in the folder once it's over.
+  claim before dispatch.send(papers, _, _, _) {
+    after review.approve returned _ { last dossier.load returned loaded and loaded == papers }
+  }
+
   // Whatever can be refused now is refused before the clerk spends time on the letter.
   papers = dossier.load(folder)
   ledger_folder = ledger_file.find_folder()
