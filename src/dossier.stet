@@ -4,7 +4,7 @@ import ./failure { Failure, refused, unusable }
 import ./time_bar { Document }
 import ./voyage { Voyage }
 
-// The documents are read once, so the bytes that were checked are the ones that are sent.
+// It holds the documents themselves, so the bytes that were checked are the ones that are sent.
 pub type Dossier { pub readonly sailed: Voyage, pub readonly documents: List<Document> }
   claim @sailed.terms.time_bar.is_met_by(@documents)
   claim @sailed.amount > 0

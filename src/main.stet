@@ -94,6 +94,10 @@ fn send_claim(folder: Path) fails Failure {
   letter = review.edit_letter(draft)
   number = {
     review.approve(papers, letter)
+    if dossier.load(folder) != papers {
+      fail failure.refused("the voyage's folder changed during the review, so run send again")
+    }
+
     dispatch.send(papers, letter, office, ledger_folder)
   } catch e {
     if letter == draft { fail e }
