@@ -5,7 +5,7 @@ import tasks
 import time
 import server/scenarios {
   Checkpoint, CommandResult, HostProcess, OutgoingCall, becomes_true, check_all_or_nothing,
-  check_concurrent, checkpoint, mail_relay_address, power_loss, set_certificate_problem,
+  check_concurrent, checkpoint, main_host, mail_relay_address, power_loss, set_certificate_problem,
   set_disk_fault, set_peer, start_command, wait, move_clock, read_file, remove_file, run_command,
   write_file,
 }
@@ -634,6 +634,22 @@ fn send_until_asked() -> HostProcess {
   sending = start_command("send v")
   expect becomes_true(1m, () => sending.stdout().ends_with("[y/N] "))
   sending
+}
+
+fn temp_files_with(text: Str) -> Int {
+  main_host().edit_disk(disk => {
+    disk.files.count((path, bytes) => path.starts_with("/tmp/") and bytes.contains(text))
+  })
+}
+
+test "an edit isn't lost to Ctrl-C or a closed terminal" with scenarios {
+  in_office(() => {
+    plan_edit(Edit { original: "Yours faithfully", replacement: "With an hour's work" })
+    sending = send_until_asked()
+    sending.signal(each(:int, :hup, :kill))
+    expect sending.wait_for_exit(1m) is not none
+    expect temp_files_with("With an hour's work") == 1
+  })
 }
 
 test "a claim isn't sent as it was before the clerk corrected its folder" with scenarios {
