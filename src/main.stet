@@ -84,6 +84,12 @@ fn send_claim(folder: Path) fails Failure {
     after review.approve returned _ { last dossier.load returned loaded and loaded == papers }
   }
 
+  // A run can be killed at any time, so the clerk's edits are saved before it waits for anything.
+  claim before review.approve(_, letter) {
+    last message.draft_letter returned draft
+      and (letter == draft or review.keep_letter(letter) returned _)
+  }
+
   // Whatever can be refused now is refused before the clerk spends time on the letter.
   papers = dossier.load(folder)
   ledger_folder = ledger_file.find_folder()
