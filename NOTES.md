@@ -29,7 +29,7 @@
 - In documents/, hidden files, Office's lock files (`~$log.xlsx`) and editors' backups (`log.txt~`, `#log.txt#`) are skipped, and a subfolder is an error.
 - An emptied letter or a failed editor calls the claim off. A letter that no longer states the amount is refused.
 - A claim is refused if its terms, facts or documents have changed by the time that the clerk says yes.
-- If a send stops after the letter was edited, the letter is kept in the temporary folder, and the message says where.
+- An edited letter is kept in the temporary folder until its claim has been sent, and the tool says where.
 - The ledger's folder has to exist already, and a damaged ledger stops every command that needs it.
 - While one claim is going out, other sends and settlements wait for it. If the ledger is changed meanwhile all the same, the send leaves it alone, and its attempt has to be settled.
 - "Sent" means that the relay accepted the mail. A bounce that comes later doesn't reopen the voyage.

@@ -35,6 +35,7 @@ claim never uses files except [
   ledger_file.Lock.save,
   review.edit_letter,
   review.keep_letter,
+  review.KeptLetter.discard,
 ]
 
 // Works out and mails demurrage claims from voyage folders.
@@ -90,6 +91,8 @@ fn send_claim(folder: Path) fails Failure {
       and (letter == draft or review.keep_letter(letter) returned _)
   }
 
+  claim before review.KeptLetter.discard(_) { dispatch.send returned _ }
+
   // Whatever can be refused now is refused before the clerk spends time on the letter.
   papers = dossier.load(folder)
   ledger_folder = ledger_file.find_folder()
@@ -98,7 +101,9 @@ fn send_claim(folder: Path) fails Failure {
 
   draft = message.draft_letter(papers)
   letter = review.edit_letter(draft)
+  kept = if letter == draft { none } else { review.keep_letter(letter) }
   number = {
+    if kept is some(file) { print("{file.notice}\n") }
     review.approve(papers, letter)
     if dossier.load(folder) != papers {
       fail failure.refused("the voyage's folder changed during the review, so run send again")
@@ -106,10 +111,11 @@ fn send_claim(folder: Path) fails Failure {
 
     dispatch.send(papers, letter, office, ledger_folder)
   } catch e {
-    if letter == draft { fail e }
-    fail Failure { ..e, message: "{e.message}. {review.keep_letter(letter)}" }
+    file = kept else fail e
+    fail Failure { ..e, message: "{e.message}. {file.notice}" }
   }
 
+  if kept is some(file) { file.discard() }
   print("Sent to {papers.sailed.terms.claims_email}, and recorded as attempt {number}.\n")
 }
 

@@ -570,7 +570,10 @@ fn kept_letter(ran: CommandResult) -> Text {
 test "the letter goes out as the clerk edited it" with scenarios {
   in_office(() => {
     plan_edit(Edit { original: "Yours faithfully,", replacement: ".\nMed vennlig hilsen, Åse" })
-    expect send().stdout.lines() == [
+    lines = send().stdout.lines()
+    expect lines[0].starts_with("Your letter is in /tmp/demurrage-letter-")
+    expect temp_files_with("Med vennlig hilsen") == 0
+    expect lines[1..] == [
       "Claim      MT Nordic Star, voyage 12/26, USD 32,170.13",
       "To         claims@meridian.example",
       "Documents  charter-party.txt, notice-of-readiness.txt, pumping-log.txt, statement-of-facts.txt",
@@ -649,6 +652,8 @@ test "an edit isn't lost to Ctrl-C or a closed terminal" with scenarios {
     sending.signal(each(:int, :hup, :kill))
     expect sending.wait_for_exit(1m) is not none
     expect temp_files_with("With an hour's work") == 1
+    path = sending.stdout().lines()[0].trim_prefix("Your letter is in ")
+    expect read_file(path) is some(letter) and letter.contains("With an hour's work")
   })
 }
 

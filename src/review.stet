@@ -66,11 +66,25 @@ fn states(letter: Str, amount: Str) -> Bool {
 expect states(each("USD 1.50", "Pay USD 1.50.", "USD 1.505, or rather USD 1.50\n"), "USD 1.50")
 expect not states(each("", "USD 1.5", "USD 11.50", "USD 1.505"), "USD 1.50")
 
-// Saves a letter that the clerk worked on but that didn't go, and returns a sentence saying where.
-pub fn keep_letter(letter: Str) -> Text {
+// `notice` tells the clerk where the file is, or why it couldn't be saved.
+pub type KeptLetter { path: Path, pub readonly notice: Text }
+
+// Saves a letter that the clerk worked on, in case it doesn't go.
+pub fn keep_letter(letter: Str) -> KeptLetter {
+  claim io.save_private called
+  claim before io.save_private(_, bytes) { bytes == letter.bytes }
+
   path: Path = "{io.temp_folder()}/demurrage-letter-{codec.hex(Random.bytes(8))}.txt"
-  io.save_private(path, letter) catch e { return "Your letter couldn't be kept: {e.unquoted()}" }
-  "Your letter is in {path.display()}"
+  io.save_private(path, letter) catch e {
+    return KeptLetter { path, notice: "Your letter couldn't be kept: {e.unquoted()}" }
+  }
+
+  KeptLetter { path, notice: "Your letter is in {path.display()}" }
+}
+
+pub fn KeptLetter.discard(self) {
+  // A claim that has gone mustn't look as if it failed.
+  io.remove(@path, durable: false) catch _ {}
 }
 
 fn ask(question: Str) -> Bool fails Failure {
