@@ -639,6 +639,16 @@ fn send_until_asked() -> HostProcess {
   sending
 }
 
+test "the clerk is warned if the editor returned before anything was saved" with scenarios {
+  in_office(() => {
+    expect send_until_asked()
+      .stdout()
+      .contains(
+        "The letter is unchanged. If your editor is still open, what you save there won't be sent.\n"
+      )
+  })
+}
+
 fn temp_files_with(text: Str) -> Int {
   main_host().edit_disk(disk => {
     disk.files.count((path, bytes) => path.starts_with("/tmp/") and bytes.contains(text))
