@@ -649,6 +649,30 @@ test "the clerk is warned if the editor returned before anything was saved" with
   })
 }
 
+table Phrase | text: Str {
+  plain      | "We reserve our rights. "
+  accented   | "Åse"
+  garbled    | "\u{fffd}se"
+  line_break | "\n"
+  lone_dot   | "\n.\n"
+}
+
+test "the letter that's mailed was shown before the clerk said yes" (added: List<Phrase>)
+    with scenarios {
+  in_office(() => {
+    plan_edit(Edit {
+      original: "Yours",
+      replacement: "{added.map(phrase => Text(phrase.text)).join("")}Yours",
+    })
+
+    sending = send_until_asked()
+    shown = sending.stdout()
+    sending.type_text("y\n")
+    expect sending.wait_for_exit(1m) == 0
+    expect mails()[0].body.contains("Yours") and shown.contains(mails()[0].body)
+  })
+}
+
 fn temp_files_with(text: Str) -> Int {
   main_host().edit_disk(disk => {
     disk.files.count((path, bytes) => path.starts_with("/tmp/") and bytes.contains(text))
