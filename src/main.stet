@@ -86,7 +86,7 @@ fn send_claim(folder: Path) fails Failure {
   }
 
   // A run can be killed at any time, so the clerk's edits are saved before it waits for anything.
-  claim before review.approve(_, letter) {
+  claim before review.approve(_, letter, _) {
     last message.draft_letter returned draft
       and (letter == draft or review.keep_letter(letter) returned _)
   }
@@ -103,8 +103,7 @@ fn send_claim(folder: Path) fails Failure {
   letter = review.edit_letter(draft)
   kept = if letter == draft { none } else { review.keep_letter(letter) }
   number = {
-    if kept is some(file) { print("{file.notice}\n") }
-    review.approve(papers, letter)
+    review.approve(papers, letter, kept)
     if dossier.load(folder) != papers {
       fail failure.refused("the voyage's folder changed during the review, so run send again")
     }

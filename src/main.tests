@@ -571,9 +571,9 @@ test "the letter goes out as the clerk edited it" with scenarios {
   in_office(() => {
     plan_edit(Edit { original: "Yours faithfully,", replacement: ".\nMed vennlig hilsen, Åse" })
     lines = send().stdout.lines()
-    expect lines[0].starts_with("Your letter is in /tmp/demurrage-letter-")
+    expect lines[lines.size - 6].starts_with("Your letter is in /tmp/demurrage-letter-")
     expect temp_files_with("Med vennlig hilsen") == 0
-    expect lines[1..] == [
+    expect lines.last_items(5) == [
       "Claim      MT Nordic Star, voyage 12/26, USD 32,170.13",
       "To         claims@meridian.example",
       "Documents  charter-party.txt, notice-of-readiness.txt, pumping-log.txt, statement-of-facts.txt",
@@ -641,11 +641,8 @@ fn send_until_asked() -> HostProcess {
 
 test "the clerk is warned if the editor returned before anything was saved" with scenarios {
   in_office(() => {
-    expect send_until_asked()
-      .stdout()
-      .contains(
-        "The letter is unchanged. If your editor is still open, what you save there won't be sent.\n"
-      )
+    shown = send_until_asked().stdout()
+    expect shown.contains("If your editor is still open, what you save there won't be sent.\n")
   })
 }
 
@@ -669,7 +666,8 @@ test "the letter that's mailed was shown before the clerk said yes" (added: List
     shown = sending.stdout()
     sending.type_text("y\n")
     expect sending.wait_for_exit(1m) == 0
-    expect mails()[0].body.contains("Yours") and shown.contains(mails()[0].body)
+    (letter, _) = mails()[0].body.cut_text("attachment; filename=")
+    expect letter.contains("Yours") and shown.starts_with(letter)
   })
 }
 
@@ -686,7 +684,8 @@ test "an edit isn't lost to Ctrl-C or a closed terminal" with scenarios {
     sending.signal(each(:int, :hup, :kill))
     expect sending.wait_for_exit(1m) is not none
     expect temp_files_with("With an hour's work") == 1
-    path = sending.stdout().lines()[0].trim_prefix("Your letter is in ")
+    (_, some(rest)) = sending.stdout().cut_text("Your letter is in ") else panic("it says where")
+    (path, _) = rest.cut('\n')
     expect read_file(path) is some(letter) and letter.contains("With an hour's work")
   })
 }

@@ -1,6 +1,7 @@
 // Lets the clerk edit the cover letter, and have the last word on sending it.
 import codec
 import io
+import printf
 import unicode
 import user
 import ./dossier { Dossier }
@@ -27,8 +28,9 @@ pub fn edit_letter(draft: Str) -> Text fails Failure {
   }
 }
 
-// Some editors return at once, before the clerk has read anything. So closing one isn't consent.
-pub fn approve(papers: Dossier, letter: Str) fails Failure {
+// Some editors return at once, before the clerk has read anything. So closing one isn't consent,
+// and the clerk is shown the letter that would go. `kept` is none if it's still the draft.
+pub fn approve(papers: Dossier, letter: Str, kept: KeptLetter?) fails Failure {
   claim if succeeds {
     states(letter, papers.sailed.amount_text()) and last ask returned true
   }
@@ -47,8 +49,18 @@ pub fn approve(papers: Dossier, letter: Str) fails Failure {
     ],
     [],
   )
-  if not ask("{summary}Send this claim? [y/N] ") { fail called_off("the answer wasn't yes") }
+  notice = kept?.notice
+    else "The letter is unchanged. If your editor is still open, what you save there won't be sent."
+  if not ask("{printable(letter)}\n{notice}\n{summary}Send this claim? [y/N] ") {
+    fail called_off("the answer wasn't yes")
+  }
 }
+
+fn printable(letter: Str) -> Text {
+  letter.lines().map(line => "{printf.replace_control_chars(line.replace("\t", " "))}\n").join("")
+}
+
+expect printable("a\tb\r\n\u{1b}[2J") == "a b\n\u{fffd}[2J\n"
 
 // With a digit after it, an amount is another amount.
 fn states(letter: Str, amount: Str) -> Bool {
