@@ -4,6 +4,7 @@ stet 55 sha384:26ddffcae810c9e652173bd82c143449b901fbec22662ef3d37be99e9c436ea6b
 limits src/main.stet
   may read args
   may edit $DEMURRAGE_LEDGER, $TMPDIR, /tmp
+  may edit $1/ledger.json, $1/ledger.lock  // For start-ledger FOLDER.
   may connect to $SMTP
   may run anything  // The clerk's editor can be any program.
   only src/review may use programs, user.any_editor

@@ -2,7 +2,7 @@
 import io
 import json
 import settings
-import ./failure { Failure, unusable }
+import ./failure { Failure, refused, unusable }
 import ./ledger { Ledger }
 
 // There's no default, and the folder is never created, since a run that looked in the wrong place
@@ -11,12 +11,27 @@ pub fn find_folder() -> Path fails Failure {
   setting = settings.path("DEMURRAGE_LEDGER") catch e { fail unusable("{e}") }
   folder =
     setting else fail unusable("set DEMURRAGE_LEDGER to the folder that the ledger is kept in")
-  found = io.stat(folder) catch e { fail unusable("{e.unquoted()}") }
-  if found?.kind != :folder {
+  if not is_folder(folder) {
     fail unusable("the ledger's folder {folder.display()} isn't there")
   }
 
   folder
+}
+
+// Fails unless this is a folder with no ledger. It takes no lock, so `Lock.start` has the last
+// word.
+pub fn check_unstarted(folder: Path) fails Failure {
+  if not is_folder(folder) {
+    fail unusable("the ledger's folder {folder.display()} isn't there")
+  }
+
+  has_ledger = io.exists(ledger_path(folder)) catch e { fail unusable("{e.unquoted()}") }
+  if has_ledger { fail already_started(folder) }
+}
+
+fn is_folder(path: Path) -> Bool fails Failure {
+  found = io.stat(path) catch e { fail unusable("{e.unquoted()}") }
+  found?.kind == :folder
 }
 
 // Keeps other runs from changing the ledger until it's dropped. Saving takes one, so nothing can be
@@ -80,9 +95,28 @@ pub fn Lock.save(self, book: Ledger) fails Failure {
     path == ledger_path(@folder) and is_durable and json.means_as_saved(bytes, book)
   }
 
-  text = json.pretty(json.encode(book))
-  io.save(ledger_path(@folder), "{text}\n") catch e { fail unusable("{e.unquoted()}") }
+  io.save(ledger_path(@folder), encode(book)) catch e { fail unusable("{e.unquoted()}") }
 }
+
+// Saves an empty ledger, unless something has its name. This needs the lock because on some shared
+// drives, `io.save_new` can only look first and then rename.
+pub fn Lock.start(self) fails Failure {
+  claim never uses files except [io.save_new]
+  claim if succeeds { io.save_new returned _ }
+  claim before io.save_new(path, bytes, _) {
+    path == ledger_path(@folder) and json.means_as_saved(bytes, Ledger.new())
+  }
+
+  io.save_new(ledger_path(@folder), encode(Ledger.new())) catch e {
+    fail if e.reason is :exists { already_started(@folder) } else { unusable("{e.unquoted()}") }
+  }
+}
+
+fn already_started(folder: Path) -> Failure {
+  refused("{ledger_path(folder).display()} is there already, and was left alone")
+}
+
+fn encode(book: Ledger) -> Text { "{json.pretty(json.encode(book))}\n" }
 
 fn ledger_path(folder: Path) -> Path { "{folder}/ledger.json" }
 

@@ -23,8 +23,15 @@ claim before ledger_file.Lock.save(_, saved) {
   last ledger_file.Lock.load returned was and saved.may_follow(was)
 }
 
+// The only other folder that's ever locked is one in which a ledger is to be started.
 claim before ledger_file.lock(folder) {
-  last ledger_file.find_folder returned found and folder == found and ledger_file.lock never called
+  ledger_file.lock never called
+    and ((last ledger_file.find_folder returned found and folder == found)
+      or ledger_file.check_unstarted(folder) returned _)
+}
+
+claim before ledger_file.Lock.save(lock, _) {
+  last ledger_file.find_folder returned found and lock.folder == found
 }
 
 claim never uses io.File.unlock
@@ -33,6 +40,7 @@ claim never uses files except [
   files.read,
   ledger_file.lock,
   ledger_file.Lock.save,
+  ledger_file.Lock.start,
   review.edit_letter,
   review.keep_letter,
   review.KeptLetter.discard,
@@ -47,18 +55,27 @@ type Command =
   | send(voyage: cli.File)                 // review its cover letter, and mail its claim
   | ledger                                 // list the attempts to send a claim
   | settle(number: Int, outcome: Finding)  // record an unconfirmed attempt as sent or not-sent
+  | start_ledger(folder: cli.File)         // start an empty ledger, on first use only
 
 type Finding = sent | not_sent
 
 Options is cli.Cli { command as "COMMAND" }
 
 fn run(command: Command) fails Failure {
+  // A ledger is only started when the clerk asks for that, and then nothing else is done.
+  claim if command is :start_ledger(_) {
+    ledger_file.Lock.save never called and dispatch.send never called
+  } else {
+    ledger_file.Lock.start never called
+  }
+
   match command {
     :sheet(folder) => print(time_sheet.write(voyage.load(folder.path())))
     :check(folder) => check_claim(folder.path())
     :send(folder) => send_claim(folder.path())
     :ledger => print(ledger_file.read(ledger_file.find_folder()).listing())
     :settle(number, finding) => settle(number, finding)
+    :start_ledger(folder) => start_ledger(folder.path())
   }
 }
 
@@ -140,6 +157,12 @@ fn settle(number: Int, finding: Finding) fails Failure {
   var book = lock.load()
   book.settle(number, if finding is :sent { :sent } else { :not_sent }, "settled by hand")
   lock.save(book)
+}
+
+fn start_ledger(folder: Path) fails Failure {
+  ledger_file.check_unstarted(folder)
+  ledger_file.lock(folder).start()
+  print("Started an empty ledger in {folder.display()}.\n")
 }
 
 fn print(text: Str) fails Failure {

@@ -25,5 +25,18 @@ diff "$(dirname "$0")/time-sheet.txt" out
 expect_exit 2 "$PROGRAM" sheet missing
 expect_text err 'no such file or folder'
 
+mkdir books
+expect_exit 0 "$PROGRAM" start-ledger books
+expect_text out 'Started an empty ledger in books.'
+expect_exit 1 "$PROGRAM" start-ledger books
+expect_text err already
+expect_exit 2 "$PROGRAM" start-ledger missing
+
+# A link to a drive that isn't mounted still stands for a ledger.
+mkdir linked
+ln -s ../unmounted/ledger.json linked/ledger.json
+expect_exit 1 "$PROGRAM" start-ledger linked
+expect_text err already
+
 expect_exit 0 "$PROGRAM" --help
 expect_text out usage
