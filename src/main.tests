@@ -17,6 +17,7 @@ const example_facts: Str = embed "../example/facts.csv"
 const example_sheet: Str = embed "../test/time-sheet.txt"
 const example_documents = embed "../example/documents/"
 
+const empty_ledger = `{"attempts": []}`
 const deadline = "2027-03-27T13:00:00Z"
 
 fn add_voyage(folder: Str) {
@@ -62,7 +63,7 @@ fn in_office(more_settings: [Str] = [], scene: fn()) {
     main,
     autostart: false,
     settings: settings + more_settings,
-    files: [("books/.keep", ""), ("/tmp/.keep", "")],
+    files: [("books/ledger.json", empty_ledger), ("/tmp/.keep", "")],
     other_programs: _ => editor(),
     () => {
       set_clock(moment("2027-01-07T09:00:00Z"))
@@ -500,6 +501,44 @@ test "a slow send doesn't erase a claim that was made after its lock was removed
   })
 }
 
+const lost_ledger_advice =
+  ". Look for the ledger first, since it may have been moved or its drive may not be mounted. "
+    + `"demurrage start-ledger" is only for first use, and would let voyages be claimed again`
+
+test "without its ledger, a voyage isn't mailed again and nothing is recorded" with scenarios {
+  in_office(() => {
+    expect send().exit_code == 0
+    remove_file("books/ledger.json")
+    remove_file("books/ledger.lock")
+
+    expect run_command(each("send v", "check v", "ledger", "settle 1 sent"), input: "y\n")
+      == stopped(2, "books/ledger.json isn't there{lost_ledger_advice}")
+    expect mails().size == 1
+    expect read_file("books/ledger.json") is none and read_file("books/ledger.lock") is none
+  })
+}
+
+test "a ledger that's lost during the review stops the send" with scenarios {
+  in_office(() => {
+    sending = send_until_asked()
+    remove_file("books/ledger.json")
+    sending.type_text("y\n")
+    expect sending.wait_for_exit(1m) == 2
+    expect sending.stderr() == "demurrage: books/ledger.json isn't there{lost_ledger_advice}\n"
+    expect mails() == [] and read_file("books/ledger.json") is none
+  })
+}
+
+test "what's wrong in a voyage folder is reported before the ledger is looked for" with scenarios {
+  in_office(() => {
+    remove_file(each("v/charter.json", "v/facts.csv", "v/documents/pumping-log.txt"))
+    command = each("check v", "send v")
+    reported = run_command(command)
+    remove_file("books/ledger.json")
+    expect reported.stderr != "" and run_command(command) == reported
+  })
+}
+
 test "a claim that the relay didn't take can be sent again" with scenarios {
   in_office(() => {
     set_peer("smtp", each(:down, :status(451), :status(550)))
@@ -655,9 +694,10 @@ test "a relay that only prints mail is refused" with scenarios {
   scenarios.run(main, autostart: false, settings: settings, () => {
     set_clock(moment("2027-01-07T09:00:00Z"))
     add_voyage("v")
+    write_file("v/ledger.json", empty_ledger)
     ran = send()
     expect ran.exit_code == 2 and ran.stderr.contains("SMTP")
-    expect read_file("v/ledger.json") is none
+    expect read_file("v/ledger.json") == empty_ledger
   })
 }
 

@@ -107,6 +107,7 @@ def make_voyage(folder):
 
 
 os.mkdir("books")
+run(0, "start-ledger", "books")
 
 # A mail that the relay turns down at the very end can be sent again, but only until it's taken.
 make_voyage("a1")
