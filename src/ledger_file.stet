@@ -61,13 +61,12 @@ pub fn lock(folder: Path) -> Lock fails Failure {
 pub fn read(folder: Path) -> Ledger fails Failure {
   claim before io.read(path, _) { path == ledger_path(folder) }
 
-  // Only a file that isn't there is taken for an empty ledger.
+  // A ledger is only ever what its file says, so nothing stands in for one that's lost.
   claim if succeeds {
-    (any io.read failed problem { problem.reason is :missing and result.attempts.is_empty() })
-      or (last io.read returned saved
-        and last json.decode_saved<Ledger>(source) returned book
-        and source == saved
-        and book == result)
+    last io.read returned saved
+      and last json.decode_saved<Ledger>(source) returned book
+      and source == saved
+      and book == result
   }
 
   path = ledger_path(folder)

@@ -620,6 +620,8 @@ type Action =
   | send(Trip, Relay)
   | settle(AttemptNumber, was_sent: Bool)
   | lose_or_find_log(Trip)
+  | lose_or_find_ledger
+  | start_ledger
   | reach_deadline
   | lose_power
 
@@ -634,6 +636,7 @@ test "the commands agree with a plain list of attempts" (actions: Actions) with 
     change_file("next/charter.json", "12/26", "13/26")
 
     var model = List<(Text, Outcome)>(), incomplete = List<Trip>(), is_late = false
+    var lost_ledger: Text? = none
     for action in actions {
       match action {
         :send(trip, relay) => {
@@ -652,7 +655,9 @@ test "the commands agree with a plain list of attempts" (actions: Actions) with 
           exit_code = send(trip.folder).exit_code
           is_claimed =
             model.any(((voyage, outcome)) => voyage == trip.voyage and outcome != :not_sent)
-          if is_late or is_claimed or incomplete.has(trip) {
+          if lost_ledger is not none and not incomplete.has(trip) {
+            expect exit_code == 2 and heard.outgoing_calls("MAIL") == []
+          } else if is_late or is_claimed or incomplete.has(trip) {
             expect exit_code == 1 and heard.outgoing_calls("MAIL") == []
           } else {
             expect exit_code == relay.exit_code
@@ -664,8 +669,8 @@ test "the commands agree with a plain list of attempts" (actions: Actions) with 
         :settle(number, was_sent) => {
           ran = run_command("settle {number} {if was_sent { "sent" } else { "not-sent" }}")
           is_open = number <= model.size and model[number - 1].1 is :unconfirmed
-          expect ran.exit_code == if is_open { 0 } else { 1 }
-          if is_open {
+          expect ran.exit_code == if lost_ledger is not none { 2 } else if is_open { 0 } else { 1 }
+          if ran.exit_code == 0 {
             model[number - 1].1 = if was_sent { :sent } else { :not_sent }
           }
         }
@@ -677,6 +682,17 @@ test "the commands agree with a plain list of attempts" (actions: Actions) with 
           )
           if was_lost { incomplete.retain(other => other != trip) } else { incomplete.push(trip) }
         }
+        :lose_or_find_ledger => if lost_ledger.take() is some(saved) {
+          write_file("books/ledger.json", saved)
+        } else {
+          lost_ledger = read_file("books/ledger.json")
+          remove_file("books/ledger.json")
+        }
+        :start_ledger => {
+          was_lost = lost_ledger.take() is not none
+          expect run_command("start-ledger books").exit_code == if was_lost { 0 } else { 1 }
+          if was_lost { model.clear() }
+        }
         :reach_deadline => {
           set_clock(moment(deadline))
           is_late = true
@@ -684,7 +700,11 @@ test "the commands agree with a plain list of attempts" (actions: Actions) with 
         :lose_power => power_loss()
       }
 
-      expect attempts().map(attempt => (Text(attempt.voyage), attempt.outcome)) == model
+      if lost_ledger is none {
+        expect attempts().map(attempt => (Text(attempt.voyage), attempt.outcome)) == model
+      } else {
+        expect read_file("books/ledger.json") is none
+      }
     }
   })
 }
