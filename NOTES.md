@@ -5,7 +5,6 @@
 - **Is a voyage "claimed" when nobody knows whether its mail went?** Here it is, until the clerk has checked with the mail relay and settled the attempt. An attempt that's known to have failed doesn't count, or a relay that's down would cost the owner the claim.
 - **Which laytime terms have to be supported?** Here they're the usual tanker ones: running hours shared by all ports, notice time, and exceptions that stop the clock. There's no time at half rate, and no pumping warranty.
 - **What identifies a voyage?** Here it's the vessel's name and the voyage number in charter.json. So "Nordic Star" and "MT Nordic Star" are two vessels, 012 and 12 are two voyages, and a voyage with two charterers can only be claimed once.
-- **Should a new ledger have to be started by a command?** Here a folder with no ledger.json has no claims. So if that file is deleted, or the folder is the empty mount point of a shared drive, a voyage can be mailed again.
 - **Should only certain kinds of file meet the clause?** Here any extension does, so a half-finished download or a shortcut, such as pumping-log.part or pumping-log.lnk, is taken for the pumping log. A list of allowed kinds would stop that, and would refuse the rarer ones.
 - **Should a clause that lists a name twice be an error?** Here one file meets both, so "Notice of readiness" listed once for each port lets a claim go with one notice.
 - **Should a delay that's wholly outside its port call be an error?** Here it's listed on the time sheet and otherwise ignored. So an excepted delay with the wrong port or date is charged for, as is one whose cause is misspelled.
@@ -18,6 +17,8 @@
 4. Each minute in port is charged at most once, and never while an agreed exception applies to it.
 5. A voyage that's recorded as claimed is never mailed again.
 6. The ledger records the attempt before any message is sent.
+7. No claim is mailed unless a ledger that exists shows its voyage as unclaimed.
+8. Starting a ledger never replaces or changes one that's there, even while others are working in that folder.
 
 ## Other rules
 - Names of ports, causes, documents, vessels and voyages are compared without case, spaces or punctuation, except that two numbers stay apart: 1/23 isn't 12/3. A number counts in any script, so ２ is 2 and Ⅱ is II. Likewise Ａ is A, and the Turkish ı and İ are i. Accents count, and so do the vowel and tone signs of scripts such as Hindi and Thai. Optional marks, such as Arabic vowels, don't.
@@ -34,6 +35,7 @@
 - An emptied letter or a failed editor calls the claim off. A letter that no longer states the amount is refused.
 - A claim is refused if its terms, facts or documents have changed by the time that the clerk says yes.
 - An edited letter is kept in the temporary folder until its claim has been sent, and the tool says where.
-- The ledger's folder has to exist already, and a damaged ledger stops every command that needs it.
+- The ledger's folder has to exist already, and a damaged ledger stops every command that needs it. For `start-ledger`, anything that's called ledger.json is a ledger, even a link that leads nowhere.
+- What's wrong with a voyage's files is reported before the ledger is looked for. What depends on the clock, such as the deadline, is reported after.
 - While one claim is going out, other sends and settlements wait for it. If the ledger is changed meanwhile all the same, the send leaves it alone, and its attempt has to be settled.
 - "Sent" means that the relay accepted the mail. A bounce that comes later doesn't reopen the voyage.

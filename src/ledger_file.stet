@@ -5,16 +5,14 @@ import settings
 import ./failure { Failure, refused, unusable }
 import ./ledger { Ledger }
 
-// There's no default, and the folder is never created, since a run that looked in the wrong place
-// would find no claims and send them again.
+// There's no default, and the folder has to have a ledger, so that not even a lock is left in the
+// wrong place.
 pub fn find_folder() -> Path fails Failure {
   setting = settings.path("DEMURRAGE_LEDGER") catch e { fail unusable("{e}") }
   folder =
     setting else fail unusable("set DEMURRAGE_LEDGER to the folder that the ledger is kept in")
-  if not is_folder(folder) {
-    fail unusable("the ledger's folder {folder.display()} isn't there")
-  }
-
+  if not is_folder(folder) { fail lost("the ledger's folder {folder.display()}") }
+  if not has_ledger(folder) { fail lost(ledger_path(folder).display()) }
   folder
 }
 
@@ -25,8 +23,11 @@ pub fn check_unstarted(folder: Path) fails Failure {
     fail unusable("the ledger's folder {folder.display()} isn't there")
   }
 
-  has_ledger = io.exists(ledger_path(folder)) catch e { fail unusable("{e.unquoted()}") }
-  if has_ledger { fail already_started(folder) }
+  if has_ledger(folder) { fail already_started(folder) }
+}
+
+fn has_ledger(folder: Path) -> Bool fails Failure {
+  io.exists(ledger_path(folder)) catch e { fail unusable("{e.unquoted()}") }
 }
 
 fn is_folder(path: Path) -> Bool fails Failure {
@@ -71,8 +72,7 @@ pub fn read(folder: Path) -> Ledger fails Failure {
 
   path = ledger_path(folder)
   saved = io.read(path) catch e {
-    if e.reason is :missing { return Ledger.new() }
-    fail unusable("{e.unquoted()}")
+    fail if e.reason is :missing { lost(path.display()) } else { unusable("{e.unquoted()}") }
   }
 
   json.decode_saved<Ledger>(saved) catch e { fail unusable("{path.display()} is damaged: {e}") }
@@ -109,6 +109,14 @@ pub fn Lock.start(self) fails Failure {
   io.save_new(ledger_path(@folder), encode(Ledger.new())) catch e {
     fail if e.reason is :exists { already_started(@folder) } else { unusable("{e.unquoted()}") }
   }
+}
+
+fn lost(what: Str) -> Failure {
+  unusable(
+    "{what} isn't there. Look for the ledger first, since it may have been moved or its drive may "
+      + `not be mounted. "demurrage start-ledger" is only for first use, and would let voyages be `
+      + "claimed again"
+  )
 }
 
 fn already_started(folder: Path) -> Failure {

@@ -273,7 +273,8 @@ test "a ledger that's damaged isn't taken for an empty one" with scenarios {
 
 test "a ledger's folder that's missing isn't taken for an empty one" with scenarios {
   scenarios.run(main, autostart: false, settings: ["DEMURRAGE_LEDGER=bokos"], () => {
-    expect run_command("ledger") == stopped(2, "the ledger's folder bokos isn't there")
+    expect run_command("ledger")
+      == stopped(2, "the ledger's folder bokos isn't there{lost_ledger_advice}")
   })
 }
 
