@@ -184,6 +184,20 @@ test "the lock file that Excel leaves isn't taken for the spreadsheet" with scen
   })
 }
 
+test "a shortcut or half a download isn't taken for the document, but is attached" with scenarios {
+  name = "pumping-log.{each("part", "crdownload", "lnk")}"
+  in_office(() => {
+    remove_file("v/documents/pumping-log.txt")
+    write_file("v/documents/{name}", "not the log")
+    expect run_command(each("check v", "send v"), input: "y\n")
+      == stopped(1, "refused: documents that the time-bar clause names are missing: Pumping log")
+    expect mails() == []
+
+    write_file("v/documents/pumping-log.PDF", "signed")
+    expect send().exit_code == 0 and attempts()[0].attachments.has(name)
+  })
+}
+
 // How programs name the files that they leave beside one that's being worked on.
 table Leftover | prefix: Str | suffix: Str {
   office_lock  | "~$"        | ""
