@@ -58,3 +58,32 @@ test "one file doesn't do for two documents that are told apart by a vowel sign"
   clause = Clause { days: 90, documents: [first, second] }
   expect clause.missing([signed("{first}.pdf")]) == [second]
 }
+
+const document_kinds = "pdf txt csv rtf doc docx odt xls xlsx ods jpg jpeg png tif tiff eml msg"
+
+// Every word of up to three letters, and each kind of document with a character more.
+fn endings() -> List<Text> {
+  characters = "abcdefghijklmnopqrstuvwxyz".char_list()
+  var found = List<Text>(), shorter: List<Text> = [""]
+  for _ in 0..3 {
+    shorter = shorter.flat_map(start => characters.map(last => "{start}{last}"))
+    found.extend(shorter)
+  }
+
+  for kind in document_kinds.words() {
+    for extra in characters + ['2'] { found.extend(["{kind}{extra}", "{extra}{kind}"]) }
+  }
+
+  found
+}
+
+test "only a document's extension can be left out of a name, and the whole name always does" {
+  kinds = document_kinds.words().list()
+  for ending in endings() {
+    for written in [ending, ending.upper_ascii()] {
+      file = signed("log.{written}")
+      expect (written, file.answers_to("Log")) == (written, kinds.has(ending))
+      expect file.answers_to("Log.{ending}")
+    }
+  }
+}
