@@ -49,9 +49,13 @@ pub fn Document.answers_to(self, name: Str) -> Bool {
   @bytes.size > 0 and (names.key(stem(@name)) == wanted or names.key(@name) == wanted)
 }
 
-// An extension is one word with a letter in it, so "Annex 1.2" and "Log. Draft" have none.
+// Any other ending is part of the name, since the file may be a shortcut or half a download.
+const document_extensions: List<Text> = [
+  "pdf", "txt", "csv", "rtf", "doc", "docx", "odt", "xls", "xlsx", "ods", "jpg", "jpeg", "png",
+  "tif", "tiff", "eml", "msg",
+]
+
 fn stem(file_name: Str) -> Str {
   (start, some(ending)) = file_name.cut_last('.') else return file_name
-  is_word = ending.bytes.all(byte => byte.is_letter() or byte.is_digit())
-  if is_word and ending.bytes.any(byte => byte.is_letter()) { start } else { file_name }
+  if document_extensions.has(ending.lower_ascii()) { start } else { file_name }
 }
