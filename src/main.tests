@@ -120,6 +120,18 @@ test "a misspelled or impossible term isn't passed over" with scenarios {
   })
 }
 
+test "a clause that lists a document twice is an error" with scenarios {
+  again = each("Notice of readiness", "NOTICE-OF-READINESS")
+  in_office(() => {
+    change_file("v/charter.json", `"Pumping log"`, "\"Pumping log\", \"{again}\"")
+    expect run_command(each("send v", "check v", "sheet v"), input: "y\n") == stopped(
+      2,
+      "v/charter.json: the time-bar clause lists \"{again}\" twice, so give each document its own name",
+    )
+    expect mails() == []
+  })
+}
+
 test "a voyage whose figures are too large is reported" with scenarios {
   in_office(() => {
     change_file("v/charter.json", "90", "3000000")
