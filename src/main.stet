@@ -17,6 +17,9 @@ import ./voyage
 // editor is excepted because a child's streams count as connections.
 claim never uses network except [dispatch.send, user.any_editor]
 
+// Every voyage has been through the checks on its folder.
+claim never uses voyage.Voyage.new except [voyage.load]
+
 // Every command changes the ledger only as its rules allow, from what it loaded under the same
 // lock.
 claim before ledger_file.Lock.save(_, saved) {

@@ -41,6 +41,15 @@ pub spec fn Clause.is_met_by(self, documents: [Document]) -> Bool {
   }
 }
 
+// Otherwise one file would do for two documents.
+pub spec fn Clause.lists_each_once(self) -> Bool {
+  every later in 0..@documents.size {
+    every earlier in 0..later {
+      names.key(@documents[earlier]) != names.key(@documents[later])
+    }
+  }
+}
+
 // The clause may name a file with or without its extension. An empty file is no document.
 pub fn Document.answers_to(self, name: Str) -> Bool {
   claim if result { @bytes.size > 0 }

@@ -38,6 +38,8 @@ pub fn Voyage.new(take terms: Charter, take statement: Facts) -> Voyage fails Fa
 }
 
 pub fn load(folder: Path) -> Voyage fails Failure {
+  claim if succeeds { result.terms.time_bar.lists_each_once() }
+
   terms_path: Path = "{folder}/charter.json"
   terms = json.decode_strict<Charter>(read_text(terms_path)) catch json.Error(e) {
     fail unusable("{terms_path.display()}: {e}")
