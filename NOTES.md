@@ -5,7 +5,6 @@
 - **Is a voyage "claimed" when nobody knows whether its mail went?** Here it is, until the clerk has checked with the mail relay and settled the attempt. An attempt that's known to have failed doesn't count, or a relay that's down would cost the owner the claim.
 - **Which laytime terms have to be supported?** Here they're the usual tanker ones: running hours shared by all ports, notice time, and exceptions that stop the clock. There's no time at half rate, and no pumping warranty.
 - **What identifies a voyage?** Here it's the vessel's name and the voyage number in charter.json. So "Nordic Star" and "MT Nordic Star" are two vessels, 012 and 12 are two voyages, and a voyage with two charterers can only be claimed once.
-- **Should a clause that lists a name twice be an error?** Here one file meets both, so "Notice of readiness" listed once for each port lets a claim go with one notice.
 - **Should a delay that's wholly outside its port call be an error?** Here it's listed on the time sheet and otherwise ignored. So an excepted delay with the wrong port or date is charged for, as is one whose cause is misspelled.
 - **Should a time sheet in documents/ be checked?** Here it's attached like any other file. So one that was printed before a correction goes out beside the new one, with another amount.
 
@@ -28,7 +27,7 @@
 - With several discharge ports, the deadline is counted from the last.
 - A claim is refused if it comes to less than a cent, or if its statement of facts ends in the future.
 - An unknown field in charter.json is an error, so that a misspelled term isn't ignored.
-- A document that's needed from each port needs a name for each in the clause.
+- A document that's needed from each port needs a name for each in the clause. A name that's listed twice is an error in charter.json. "Log" and "log.pdf" are two names, though one file meets both.
 - An empty file doesn't meet the time-bar clause, and nor does the time sheet that the tool makes.
 - In documents/, hidden files, Office's lock files (`~$log.xlsx`) and editors' backups (`log.txt~`, `#log.txt#`) are skipped, and a subfolder is an error.
 - An emptied letter or a failed editor calls the claim off. A letter that no longer states the amount is refused.

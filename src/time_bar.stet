@@ -41,6 +41,22 @@ pub spec fn Clause.is_met_by(self, documents: [Document]) -> Bool {
   }
 }
 
+pub fn Clause.repeated_name(self) -> Name? {
+  claim (result is none) == @lists_each_once()
+
+  var seen = Set<Text>()
+  for at, name in @documents {
+    invariant every key: Text {
+      seen.has(key) == any done in 0..at { names.key(@documents[done]) == key }
+    }
+
+    if seen.has(names.key(name)) { return name }
+    seen.add(names.key(name))
+  }
+
+  none
+}
+
 // Otherwise one file would do for two documents.
 pub spec fn Clause.lists_each_once(self) -> Bool {
   every later in 0..@documents.size {

@@ -87,3 +87,8 @@ test "only a document's extension can be left out of a name, and the whole name 
     }
   }
 }
+
+test "names that only differ in a number aren't one name twice" {
+  clause = Clause { days: 90, documents: ["Log 1", "Log 2", "Log 01", "Log 1.2", "Log 12"] }
+  expect clause.repeated_name() is none
+}

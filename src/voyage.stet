@@ -45,6 +45,13 @@ pub fn load(folder: Path) -> Voyage fails Failure {
     fail unusable("{terms_path.display()}: {e}")
   }
 
+  if terms.time_bar.repeated_name() is some(name) {
+    fail unusable(
+      "{terms_path.display()}: the time-bar clause lists \"{name}\" twice, "
+        + "so give each document its own name"
+    )
+  }
+
   facts_path: Path = "{folder}/facts.csv"
   statement = facts.parse(read_text(facts_path)) catch facts.Invalid(e) {
     fail unusable("{facts_path.display()}: {e.message}")
