@@ -132,6 +132,50 @@ test "a clause that lists a document twice is an error" with scenarios {
   })
 }
 
+fn outside_call(port: Str, cause: Str, from: Str) -> CommandResult {
+  stopped(
+    2,
+    "v/facts.csv: {port}: \"{cause}\" from {from} is an agreed exception, "
+      + "but is outside this port call, so check its port and times",
+  )
+}
+
+test "an exception that's typed under the wrong port isn't charged for" with scenarios {
+  in_office(() => {
+    change_file("v/facts.csv", "Rotterdam,shifting", "Ras Tanura,shifting")
+    expect run_command(each("sheet v", "check v", "send v"), input: "y\n")
+      == outside_call("Ras Tanura", "shifting to berth", "2026-12-26 09:00+01:00")
+    expect mails() == []
+  })
+}
+
+test "an exception has to touch its call, and any other delay needn't" with scenarios {
+  (from, to, does_touch) = each(
+    ("2026-12-24 20:00+01:00", "2026-12-24 21:59+01:00", false),
+    ("2026-12-24 20:00+01:00", "2026-12-24 21:00Z", true),
+    ("2026-12-24 20:00+01:00", "2026-12-28 00:00+01:00", true),
+    ("2026-12-27 15:08+01:00", "2026-12-27 20:00+01:00", true),
+    ("2026-12-27 15:09+01:00", "2026-12-27 20:00+01:00", false),
+  )
+  (cause, is_excepted) = each(("BAD-WEATHER", true), ("bad wether", false))
+  in_office(() => {
+    write_file("v/facts.csv", "{example_facts}Rotterdam,{cause},{from},{to}\n")
+
+    // The call begins at 22:00 whichever of these comes first.
+    if each(false, true) {
+      change_file("v/facts.csv", "tendered,2026-12-24 22:00", "tendered,2026-12-26 12:00")
+      change_file("v/facts.csv", "all fast,2026-12-26 12:00", "all fast,2026-12-24 22:00")
+    }
+
+    ran = run_command("sheet v")
+    if is_excepted and not does_touch {
+      expect ran == outside_call("Rotterdam", cause, from)
+    } else {
+      expect ran.exit_code == 0 and ran.stdout.contains("Delay: {cause}")
+    }
+  })
+}
+
 test "a voyage whose figures are too large is reported" with scenarios {
   in_office(() => {
     change_file("v/charter.json", "90", "3000000")
