@@ -70,6 +70,16 @@ spec fn minutes_as(lines: [Span], counting: Counting) -> Int {
   lines.sum(line => if line.counting == counting { line.to - line.from } else { 0 })
 }
 
+// Each excepted delay has an instant at which the vessel was at the port where it's listed.
+pub spec fn has_own_exceptions(call: PortCall, terms: Terms) -> Bool {
+  arrival = min(call.notice_tendered.minute, call.all_fast.minute)
+  every delay in call.delays {
+    if any exception in terms.exceptions { exception.covers(delay) } {
+      max(delay.from.minute, arrival) <= min(delay.to.minute, call.hoses_disconnected.minute)
+    }
+  }
+}
+
 // What a charterer would object to never happens, whatever the facts and the terms are.
 pub proof fn nothing_is_overcharged(counted: Tally, statement: Facts, terms: Terms) {
   require counted.is_count_of(statement, terms)

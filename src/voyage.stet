@@ -39,6 +39,9 @@ pub fn Voyage.new(take terms: Charter, take statement: Facts) -> Voyage fails Fa
 
 pub fn load(folder: Path) -> Voyage fails Failure {
   claim if succeeds { result.terms.time_bar.lists_each_once() }
+  claim if succeeds {
+    every call in result.statement.calls { laytime.has_own_exceptions(call, result.terms.laytime) }
+  }
 
   terms_path: Path = "{folder}/charter.json"
   terms = json.decode_strict<Charter>(read_text(terms_path)) catch json.Error(e) {
