@@ -5,7 +5,6 @@
 - **Is a voyage "claimed" when nobody knows whether its mail went?** Here it is, until the clerk has checked with the mail relay and settled the attempt. An attempt that's known to have failed doesn't count, or a relay that's down would cost the owner the claim.
 - **Which laytime terms have to be supported?** Here they're the usual tanker ones: running hours shared by all ports, notice time, and exceptions that stop the clock. There's no time at half rate, and no pumping warranty.
 - **What identifies a voyage?** Here it's the vessel's name and the voyage number in charter.json. So "Nordic Star" and "MT Nordic Star" are two vessels, 012 and 12 are two voyages, and a voyage with two charterers can only be claimed once.
-- **Should a delay that's wholly outside its port call be an error?** Here it's listed on the time sheet and otherwise ignored. So an excepted delay with the wrong port or date is charged for, as is one whose cause is misspelled.
 - **Should a time sheet in documents/ be checked?** Here it's attached like any other file. So one that was printed before a correction goes out beside the new one, with another amount.
 
 ## Rules that must always hold

@@ -78,6 +78,17 @@ fn Exception.covers(self, delay: Delay) -> Bool {
   names.key(@cause) == names.key(delay.cause)
 }
 
+// Finds an excepted delay that doesn't even touch its call. It was probably typed with the wrong
+// port or date, and the time that it should have stopped would be charged for.
+pub fn stray_exception(call: PortCall, terms: Terms) -> Delay? {
+  claim (result is none) == has_own_exceptions(call, terms)
+
+  call.delays.first_where(delay => {
+    (delay.to.minute < call.arrival() or delay.from.minute > call.hoses_disconnected.minute)
+      and terms.exceptions.any(exception => exception.covers(delay))
+  })
+}
+
 // Time runs from the end of the notice time or from all fast, whichever is first, until the hoses
 // are disconnected.
 fn stay_of(call: PortCall, terms: Terms) -> Stay {

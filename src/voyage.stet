@@ -60,6 +60,14 @@ pub fn load(folder: Path) -> Voyage fails Failure {
     fail unusable("{facts_path.display()}: {e.message}")
   }
 
+  for call in statement.calls {
+    delay = laytime.stray_exception(call, terms.laytime) else continue
+    fail unusable(
+      "{facts_path.display()}: {call.port}: \"{delay.cause}\" from {delay.from} is an agreed "
+        + "exception, but is outside this port call, so check its port and times"
+    )
+  }
+
   Voyage.new(terms, statement)
 }
 
