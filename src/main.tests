@@ -498,6 +498,35 @@ test "a claim is mailed once, even from a copy of its folder" with scenarios {
   })
 }
 
+test "voyage 012/26 isn't mailed after 12/26, or the other way round" with scenarios {
+  (recorded, typed) = each(("12/26", "012/26"), ("012/026", "12/26"), ("T01", "T1"))
+  in_office(() => {
+    write_file("books/ledger.json", unconfirmed_ledger.replace("12-26", recorded))
+    expect run_command("settle 1 sent").exit_code == 0
+    change_file("v/charter.json", "12/26", typed)
+    expect send()
+      == stopped(1, "refused: this voyage was already claimed on 2027-01-05 10:00 UTC (attempt 1)")
+    expect mails() == []
+  })
+}
+
+test "a ledger that has a voyage in two spellings still works" with scenarios {
+  in_office(() => {
+    attempt = unconfirmed_ledger.trim_prefix(`{"attempts": [`).trim_suffix("]}")
+    write_file(
+      "books/ledger.json",
+      "\{\"attempts\": [{attempt}, {attempt.replace("12-26", "012/26")}]}",
+    )
+    expect run_command("ledger").stdout.lines().size == 3
+
+    (finding, exit_code) = each(("sent", 1), ("not-sent", 0))
+    expect run_command("settle 1 not-sent").exit_code == 0
+    expect send().exit_code == 1
+    expect run_command("settle 2 {finding}").exit_code == 0
+    expect send().exit_code == exit_code
+  })
+}
+
 test "the attempt is written and synced before the message data goes out" with scenarios {
   in_office(() => {
     expect send().exit_code == 0
