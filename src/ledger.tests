@@ -59,3 +59,27 @@ test "sister ships that are told apart by a vowel sign are claimed apart" {
   expect book.record(attempt_on("सागर", "7")) == 1
   expect book.record(attempt_on("सागरी", "7")) == 2
 }
+
+fn is_same_voyage(recorded: Str, typed: Str) -> Bool {
+  attempt_on("Aurora", Text(recorded)).claims("Aurora", typed)
+}
+
+test "two voyages are the same just if their numbers have the same values" {
+  (before, after) = each(("", ""), ("T", ""), ("", "/26"), ("2026-", "A"), ("7b", " 0"))
+  zeros = each("", "0", "00", "０", "٠")
+  for recorded in 0..=120 {
+    for typed in [recorded, recorded * 10, recorded / 10, recorded + 100, recorded % 10] {
+      plain = "{before}{recorded}{after}"
+      padded = "{before}{zeros}{typed}{after}"
+      expect (padded, is_same_voyage(plain, padded)) == (padded, typed == recorded)
+      expect (padded, is_same_voyage(padded, plain)) == (padded, typed == recorded)
+    }
+  }
+}
+
+test "nothing more is guessed about a voyage" {
+  (recorded, typed) =
+    each(("12/26", "V12/26"), ("1/023", "10/23"), ("102", "12"), ("0/12", "12"), ("T0", "T"))
+  expect not is_same_voyage(recorded, typed)
+  expect not attempt_on("MT Star 1", "7").claims(each("Star 1", "MT Star 01"), "7")
+}
