@@ -4,7 +4,6 @@
 - **When exactly is the deadline?** SPEC.md doesn't say whether its days are calendar days. Here it's an instant: the completion of discharge plus the clause's days, each of 24 hours. So with discharge completed at 14:00 and 90 days allowed, a claim goes at 13:59 on day 90 and is refused from 14:00. Many charters would allow the rest of that day.
 - **Is a voyage "claimed" when nobody knows whether its mail went?** Here it is, until the clerk has checked with the mail relay and settled the attempt. An attempt that's known to have failed doesn't count, or a relay that's down would cost the owner the claim.
 - **Which laytime terms have to be supported?** Here they're the usual tanker ones: running hours shared by all ports, notice time, and exceptions that stop the clock. There's no time at half rate, and no pumping warranty.
-- **What identifies a voyage?** Here it's the vessel's name and the voyage number in charter.json. So "Nordic Star" and "MT Nordic Star" are two vessels, 012 and 12 are two voyages, and a voyage with two charterers can only be claimed once.
 - **Should a time sheet in documents/ be checked?** Here it's attached like any other file. So one that was printed before a correction goes out beside the new one, with another amount.
 
 ## Rules that must always hold
@@ -19,6 +18,7 @@
 
 ## Other rules
 - Names of ports, causes, documents, vessels and voyages are compared without case, spaces or punctuation, except that two numbers stay apart: 1/23 isn't 12/3. A number counts in any script, so ２ is 2 and Ⅱ is II. Likewise Ａ is A, and the Turkish ı and İ are i. Accents count, and so do the vowel and tone signs of scripts such as Hindi and Thai. Optional marks, such as Arabic vowels, don't.
+- A voyage is its vessel and its number, so one with two charterers can only be claimed once. The number 0 still counts as a number: 00/26 is 0/26, and not 26. A ledger may have a voyage in two spellings, and either attempt holds it.
 - At each port, time runs from the end of the notice time or from all fast, whichever is first, until the hoses are disconnected.
 - The vessel is on demurrage from the minute that laytime is used up, so an ordinary exception that begins at that minute counts.
 - Delays may overlap, and the part of one that's outside its port's running time is ignored.

@@ -38,7 +38,7 @@ pub fn Attempt.claims(self, vessel: Str, voyage: Str) -> Bool {
   claim if @vessel == vessel and @voyage == voyage { result == (@outcome is not :not_sent) }
 
   @outcome is not :not_sent
-    and names.key(@voyage) == names.key(voyage)
+    and names.voyage_key(@voyage) == names.voyage_key(voyage)
     and names.key(@vessel) == names.key(vessel)
 }
 

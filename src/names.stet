@@ -28,6 +28,19 @@ pub fn key(name: Str) -> Text {
   kept
 }
 
+// The key of a voyage's number also drops the zeros that begin a number, so T01 is T1 and 00 is 0.
+pub fn voyage_key(voyage: Str) -> Text {
+  var kept = "", is_after_digit = false, is_after_leading_zero = false
+  for char in key(voyage).chars {
+    if is_after_leading_zero and char.is_digit() { _ = kept.pop() }
+    kept.push_char(char)
+    is_after_leading_zero = char == '0' and (is_after_leading_zero or not is_after_digit)
+    is_after_digit = char.is_digit()
+  }
+
+  kept
+}
+
 // Writes the digits of any script as 0 to 9, and the likes of Ⅱ and Ａ in ordinary letters. Symbols
 // are left alone, or ™ would come to count. The Turkish ı becomes i, since I is the capital of
 // both.
