@@ -289,6 +289,34 @@ test "what other programs leave in documents changes nothing about a claim" (
   })
 }
 
+fn stale_sheet(name: Str) -> CommandResult {
+  stopped(
+    1,
+    "refused: a time sheet in documents/ isn't the present one, so print it again or remove it: {name}",
+  )
+}
+
+test "a time sheet that was printed before a correction doesn't go out" with scenarios {
+  name = each("printed.txt", "demurrage-time-sheet.txt")
+  in_office(() => {
+    write_file("v/documents/{name}", run_command("sheet v").stdout)
+    change_file("v/charter.json", "25000", "30000")
+    expect run_command(each("send v", "check v"), input: "y\n") == stale_sheet(name)
+    expect mails() == [] and outcomes() == []
+
+    write_file("v/documents/{name}", run_command("sheet v").stdout)
+    expect send().exit_code == 0
+  })
+}
+
+test "a stale time sheet is reported before the ledger is looked for" with scenarios {
+  in_office(() => {
+    write_file("v/documents/demurrage-time-sheet.txt", "")
+    remove_file("books/ledger.json")
+    expect run_command(each("send v", "check v")) == stale_sheet("demurrage-time-sheet.txt")
+  })
+}
+
 test "a subfolder of documents isn't silently left out" with scenarios {
   in_office(() => {
     write_file("v/documents/protests/terminal.pdf", "signed")
