@@ -309,6 +309,76 @@ test "a time sheet that was printed before a correction doesn't go out" with sce
   })
 }
 
+table Correction | path: Str        | original: Str    | replacement: Str {
+  rate           | "v/charter.json" | "25000"          | "30000"
+  hoses          | "v/facts.csv"    | "15:08"          | "16:08"
+  vessel         | "v/charter.json" | "MT Nordic Star" | "M/T NORDIC STAR"
+  voyage         | "v/charter.json" | "12/26"          | "012-26"
+  address        | "v/charter.json" | "claims@"        | "demurrage@"
+}
+
+// What may happen to a printed sheet, in an editor or on its way to the folder.
+type Handling = windows_line_ends | byte_order_mark | remark_after_title | cut_to_title
+
+fn Handling.apply(self, sheet: Str) -> Text {
+  match self {
+    :windows_line_ends => sheet.replace("\n", "\r\n")
+    :byte_order_mark => "\u{feff}{sheet.trim_prefix("\u{feff}")}"
+    :remark_after_title => sheet.replace("voyage 12/26", "voyage 12/26, signed")
+    :cut_to_title => sheet.lines()[0]
+  }
+}
+
+table SheetName | text: Str {
+  own           | "demurrage-time-sheet.txt"
+  other         | "printed.txt"
+  bare          | "sheet"
+  renamed       | "sheet.pdf"
+}
+
+test "whatever became of a printed sheet and its voyage, no other figures go out" (
+  name: SheetName,
+  handlings: List<Handling>,
+  corrections: List<Correction>,
+) with scenarios {
+  in_office(() => {
+    var printed = run_command("sheet v").stdout
+    for handling in handlings { printed = handling.apply(printed) }
+    write_file("v/documents/{name.text}", printed)
+    for correction in Correction.all {
+      if corrections.has(correction) {
+        change_file(correction.path, correction.original, correction.replacement)
+      }
+    }
+
+    if printed == run_command("sheet v").stdout {
+      expect send().exit_code == 0
+    } else {
+      expect send() == stale_sheet(name.text) and mails() == []
+    }
+  })
+}
+
+test "a file with the time sheet's name is checked, whatever is in it" with scenarios {
+  name = each("demurrage-time-sheet.txt", "Demurrage Time Sheet.TXT")
+  in_office(() => {
+    write_file("v/documents/{name}", "Demurrage due USD 1.00\n")
+    expect run_command("check v") == stale_sheet(name)
+  })
+}
+
+test "a scan, or another voyage's time sheet, is attached like any document" with scenarios {
+  (name, text) = each(
+    ("demurrage-time-sheet.pdf", "%PDF-1.7\n{example_sheet}"),
+    ("other.txt", example_sheet.replace("12/26", each("12/2", "12/261", "12/26-B", "13/26"))),
+    ("other.txt", example_sheet.replace("Star", "Sun")),
+  )
+  in_office(() => {
+    write_file("v/documents/{name}", text)
+    expect send().exit_code == 0 and attempts()[0].attachments.has(name)
+  })
+}
+
 test "a stale time sheet is reported before the ledger is looked for" with scenarios {
   in_office(() => {
     write_file("v/documents/demurrage-time-sheet.txt", "")
