@@ -4,7 +4,6 @@
 - **When exactly is the deadline?** SPEC.md doesn't say whether its days are calendar days. Here it's an instant: the completion of discharge plus the clause's days, each of 24 hours. So with discharge completed at 14:00 and 90 days allowed, a claim goes at 13:59 on day 90 and is refused from 14:00. Many charters would allow the rest of that day.
 - **Is a voyage "claimed" when nobody knows whether its mail went?** Here it is, until the clerk has checked with the mail relay and settled the attempt. An attempt that's known to have failed doesn't count, or a relay that's down would cost the owner the claim.
 - **Which laytime terms have to be supported?** Here they're the usual tanker ones: running hours shared by all ports, notice time, and exceptions that stop the clock. There's no time at half rate, and no pumping warranty.
-- **Should a time sheet in documents/ be checked?** Here it's attached like any other file. So one that was printed before a correction goes out beside the new one, with another amount.
 
 ## Rules that must always hold
 1. No claim goes out without every document that the time-bar clause names.
@@ -29,6 +28,7 @@
 - A document that's needed from each port needs a name for each in the clause. A name that's listed twice is an error in charter.json. "Log" and "log.pdf" are two names, though one file meets both.
 - An empty file doesn't meet the time-bar clause, and nor does the time sheet that the tool makes.
 - In documents/, hidden files, Office's lock files (`~$log.xlsx`) and editors' backups (`log.txt~`, `#log.txt#`) are skipped, and a subfolder is an error.
+- A document is taken for the time sheet by its name, compared as usual, or by its first line. That may spell the vessel and the voyage another way, follow a byte-order mark, or go on after the title and a space. A sheet for voyage 12/26 isn't one for voyage 12/2. A sheet that was only saved with other line ends is no longer exactly the present one.
 - An emptied letter or a failed editor calls the claim off. A letter that no longer states the amount is refused.
 - A claim is refused if its terms, facts or documents have changed by the time that the clerk says yes.
 - An edited letter is kept in the temporary folder until its claim has been sent, and the tool says where.

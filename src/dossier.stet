@@ -2,16 +2,25 @@
 import io
 import ./failure { Failure, refused, unusable }
 import ./time_bar { Document }
+import ./time_sheet
 import ./voyage { Voyage }
 
 // It holds the documents themselves, so the bytes that were checked are the ones that are sent.
 pub type Dossier { pub readonly sailed: Voyage, pub readonly documents: List<Document> }
   claim @sailed.terms.time_bar.is_met_by(@documents)
   claim @sailed.amount > 0
+  claim has_no_stale_sheet(@documents, @sailed)
+
+spec fn has_no_stale_sheet(documents: [Document], sailed: Voyage) -> Bool {
+  every document in documents { not time_sheet.is_stale(document, sailed) }
+}
 
 pub fn Dossier.new(take sailed: Voyage, take documents: List<Document>) -> Dossier fails Failure {
-  // A complete claim for money that's owed is never refused here.
-  claim succeeds == (old sailed.amount > 0 and (old sailed).terms.time_bar.is_met_by(old documents))
+  // A complete claim for money that's owed is never refused here, unless it has an old time sheet.
+  claim succeeds
+    == (old sailed.amount > 0
+      and (old sailed).terms.time_bar.is_met_by(old documents)
+      and has_no_stale_sheet(old documents, old sailed))
   claim if succeeds {
     result.sailed == old sailed and result.documents == old documents
   }
@@ -20,6 +29,12 @@ pub fn Dossier.new(take sailed: Voyage, take documents: List<Document>) -> Dossi
   missing = sailed.terms.time_bar.missing(documents)
   if not missing.is_empty() {
     fail refused("documents that the time-bar clause names are missing: {missing.join(", ")}")
+  }
+
+  if documents.first_where(document => time_sheet.is_stale(document, sailed)) is some(stale) {
+    fail refused(
+      "a time sheet in documents/ isn't the present one, so print it again or remove it: {stale.name}"
+    )
   }
 
   Dossier { sailed, documents }

@@ -359,6 +359,13 @@ test "whatever became of a printed sheet and its voyage, no other figures go out
   })
 }
 
+test "a sheet is known by its title, despite a remark and another spelling" with scenarios {
+  in_office(() => {
+    write_file("v/documents/sheet", example_sheet.replace("voyage 12/26", "voyage 012-26, signed"))
+    expect run_command("check v") == stale_sheet("sheet")
+  })
+}
+
 test "a file with the time sheet's name is checked, whatever is in it" with scenarios {
   name = each("demurrage-time-sheet.txt", "Demurrage Time Sheet.TXT")
   in_office(() => {

@@ -5,7 +5,6 @@ import ./dossier { Dossier }
 import ./time_bar { Document }
 import ./time_sheet
 
-const time_sheet_name = "demurrage-time-sheet.txt"
 const letter_columns = 72.0
 
 pub fn draft_letter(papers: Dossier) -> Text {
@@ -25,7 +24,7 @@ pub fn draft_letter(papers: Dossier) -> Text {
     {time_sheet.totals(sailed)}
     The time sheet and the supporting documents are attached:
 
-    - {time_sheet_name}
+    - {time_sheet.file_name}
     {papers.documents.map(document => "- {document.name}\n").join("")}
     Please acknowledge this claim, and arrange payment.
 
@@ -41,7 +40,11 @@ pub fn compose(papers: Dossier, sender: smtp.Address, letter: Str, message_id: S
   claim result.sender.address == sender and result.message_id == message_id
 
   terms = papers.sailed.terms
-  sheet = Document { name: time_sheet_name, bytes: time_sheet.write(papers.sailed).into_bytes() }
+  sheet = Document {
+    name: time_sheet.file_name,
+    bytes: time_sheet.write(papers.sailed).into_bytes(),
+  }
+
   smtp.Mail {
     sender: smtp.Mailbox { name: terms.owner, address: sender },
     to: [smtp.Mailbox { name: terms.charterer, address: terms.claims_address() }],
@@ -64,7 +67,7 @@ pub spec fn is_claim_for(mail: smtp.Mail, papers: Dossier, letter: Str) -> Bool 
     and mail.text == letter
     and mail.html is none
     and mail.attachments.size == papers.documents.size + 1
-    and is_file(mail.attachments[0], time_sheet_name, time_sheet.write(papers.sailed).bytes)
+    and is_file(mail.attachments[0], time_sheet.file_name, time_sheet.write(papers.sailed).bytes)
     and every at, document in papers.documents {
       is_file(mail.attachments[at + 1], document.name, document.bytes)
     }

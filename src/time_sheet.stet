@@ -2,8 +2,14 @@
 import unicode
 import ./facts { PortCall }
 import ./laytime { Span }
+import ./names
 import ./stamp { Stamp, format_minutes }
+import ./time_bar { Document }
 import ./voyage { Voyage }
+
+pub const file_name = "demurrage-time-sheet.txt"
+const title_label = "TIME SHEET: "
+const byte_order_mark = "\u{feff}"
 
 pub fn write(sailed: Voyage) -> Text {
   var sections: List<Text> = [heading(sailed)]
@@ -28,6 +34,33 @@ pub fn totals(sailed: Voyage) -> Text {
   ])
 }
 
+// Whether a document would be taken for this voyage's time sheet, but isn't the present one.
+pub fn is_stale(document: Document, sailed: Voyage) -> Bool {
+  claim if document.name == file_name or result {
+    result == (document.bytes != write(sailed).bytes)
+  }
+
+  (names.key(document.name) == names.key(file_name) or has_title(document.bytes, sailed))
+    and document.bytes != write(sailed).bytes
+}
+
+// The voyage may have been spelled another way when the sheet was printed, and a remark may follow
+// the title. Only whole words count, since 12/26 isn't voyage 12/2.
+fn has_title(bytes: [u8], sailed: Voyage) -> Bool {
+  text = bytes.strip_prefix(byte_order_mark) else bytes
+  rest = text.strip_prefix(title_label) else return false
+  (line, _) = rest.cut('\n')
+  wanted = names.voyage_key(sailed.terms.title())
+  var start = ""
+  for word in line.words() {
+    start.add("{word.utf8_lossy()} ")
+    found = names.voyage_key(start)
+    if found.size >= wanted.size { return found == wanted }
+  }
+
+  false
+}
+
 fn heading(sailed: Voyage) -> Text {
   terms = sailed.terms
   exceptions = terms.laytime.exceptions.map(exception => {
@@ -38,7 +71,7 @@ fn heading(sailed: Voyage) -> Text {
     }
   })
 
-  "TIME SHEET: {terms.title()}\n\n" + columns([
+  "{title_label}{terms.title()}\n\n" + columns([
     ["Owner", terms.owner],
     ["Charterer", terms.charterer],
     ["Charter party dated", "{terms.dated}"],
