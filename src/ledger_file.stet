@@ -43,6 +43,8 @@ pub type Lock { pub readonly folder: Path, file: io.File }
 // Waits for other runs. Unlike a lock on the folder, one on a file also works between machines that
 // share a drive.
 pub fn lock(folder: Path) -> Lock fails Failure {
+  claim never uses files except [io.open_to_write, io.File.lock]
+  claim before io.open_to_write(path, _, _) { path == lock_path(folder) }
   claim if succeeds {
     result.folder == folder and any io.File.lock(locked, _, is_shared) returned _ {
       locked.name == result.file.name and not is_shared

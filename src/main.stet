@@ -39,15 +39,19 @@ claim before ledger_file.Lock.save(lock, _) {
 
 claim never uses io.File.unlock
 
+// Each of this program's functions here has claims of its own on what it writes, and where.
 claim never uses files except [
   files.read,
   ledger_file.lock,
   ledger_file.Lock.save,
   ledger_file.Lock.start,
-  review.edit_letter,
   review.keep_letter,
-  review.KeptLetter.discard,
+  user.any_editor,
+  io.remove,
 ]
+
+// The only file that's ever removed is this run's copy of an edited letter.
+claim before io.remove(path, _) { last review.new_letter_path returned kept and path == kept }
 
 // Works out and mails demurrage claims from voyage folders.
 data Options { command: Command }

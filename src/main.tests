@@ -949,6 +949,17 @@ test "the letter goes out as the clerk edited it" with scenarios {
   })
 }
 
+test "removing the copy of an edited letter leaves the ledger alone" with scenarios {
+  // The copy may even be kept in the ledger's folder.
+  in_office(["TMPDIR={each("/tmp", "books")}"], () => {
+    plan_edit(Edit { original: "Yours", replacement: "Ours" })
+    sent = send()
+    expect sent.exit_code == 0 and sent.stdout.contains("/demurrage-letter-")
+    expect outcomes() == [:sent] and read_file("books/ledger.lock") is not none
+    expect send().exit_code == 1 and mails().size == 1
+  })
+}
+
 test "nothing is sent or recorded without the clerk's yes" with scenarios {
   in_office(() => {
     ran = run_command("send v", input: each("", "\n", "n\n", "yes, but not yet\n"))

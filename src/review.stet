@@ -83,15 +83,22 @@ pub type KeptLetter { path: Path, pub readonly notice: Text }
 
 // Saves a letter that the clerk worked on, in case it doesn't go.
 pub fn keep_letter(letter: Str) -> KeptLetter {
+  claim never uses files except [io.save_private]
   claim io.save_private called
-  claim before io.save_private(_, bytes) { bytes == letter.bytes }
+  claim before io.save_private(path, bytes) {
+    last new_letter_path returned kept and path == kept and bytes == letter.bytes
+  }
 
-  path: Path = "{io.temp_folder()}/demurrage-letter-{codec.hex(Random.bytes(8))}.txt"
+  path = new_letter_path()
   io.save_private(path, letter) catch e {
     return KeptLetter { path, notice: "Your letter couldn't be kept: {e.unquoted()}" }
   }
 
   KeptLetter { path, notice: "Your letter is in {path.display()}" }
+}
+
+fn new_letter_path() -> Path {
+  "{io.temp_folder()}/demurrage-letter-{codec.hex(Random.bytes(8))}.txt"
 }
 
 pub fn KeptLetter.discard(self) {
