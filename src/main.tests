@@ -176,6 +176,40 @@ test "an exception has to touch its call, and any other delay needn't" with scen
   })
 }
 
+test "exceptions that only touch their call are listed, and stop no time" with scenarios {
+  facts = """
+    port,event,from,to
+    Rotterdam,awaiting berth,2026-12-24 22:00+01:00,2026-12-26 09:00+01:00
+    Rotterdam,shifting to berth,2026-12-26 09:00+01:00,2026-12-26 12:00+01:00
+    Rotterdam,notice tendered,2026-12-26 12:00+01:00,
+    Rotterdam,all fast,2026-12-26 12:00+01:00,
+    Rotterdam,discharge completed,2026-12-27 14:00+01:00,
+    Rotterdam,hoses disconnected,2026-12-27 15:08+01:00,
+    Rotterdam,bad weather,2026-12-27 15:08+01:00,2026-12-27 20:00+01:00
+    """
+  in_office(() => {
+    write_file("v/facts.csv", facts)
+    change_file("v/charter.json", "72", "24")
+    ran = run_command("sheet v")
+    expect ran.exit_code == 0 and ran.stdout.ends_with("""
+      Delay: awaiting berth     2026-12-24 22:00+01:00 to 2026-12-26 09:00+01:00
+      Delay: shifting to berth  2026-12-26 09:00+01:00 to 2026-12-26 12:00+01:00
+      Delay: bad weather        2026-12-27 15:08+01:00 to 2026-12-27 20:00+01:00
+
+      From                    To                            Time  Counts as
+      2026-12-26 12:00+01:00  2026-12-27 12:00+01:00  1d 00h 00m  laytime
+      2026-12-27 12:00+01:00  2026-12-27 15:08+01:00  0d 03h 08m  demurrage
+
+      Laytime used       1d 03h 08m
+      Laytime allowed    1d 00h 00m
+      Time on demurrage  0d 03h 08m (188 min)
+      Demurrage rate     USD 25,000.00 per day
+      Demurrage due      USD 3,263.88
+
+      """)
+  })
+}
+
 test "a voyage whose figures are too large is reported" with scenarios {
   in_office(() => {
     change_file("v/charter.json", "90", "3000000")

@@ -142,8 +142,15 @@ with open("large/facts.csv", "a") as facts:
         at = start + datetime.timedelta(minutes=minute)
         cause = "awaiting cargo" if minute % 3 else "bad weather"
         facts.write(f"Ras Tanura,{cause},{at},{at + datetime.timedelta(minutes=1)}\n")
+Path("large/documents/printed.txt").write_bytes(run(0, "sheet", "large"))
 Path("large/documents/scans.pdf").write_bytes(os.urandom(30_000_000))
 send("large", b"250 taken", 0, "sent")
 assert len(run(0, "ledger").splitlines()) == 1 + 10 + 20_000 + 1
 run(0, "settle", "6", "not-sent")
 run(0, "check", "b1")
+run(1, "start-ledger", "books")
+
+# Without the ledger, nothing goes.
+LEDGER.rename("moved.json")
+run(2, "send", "a1")
+assert not LEDGER.exists()
