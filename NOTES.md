@@ -1,9 +1,7 @@
 # Notes
 
 ## Open questions
-- **When exactly is the deadline?** SPEC.md doesn't say whether its days are calendar days. Here it's an instant: the completion of discharge plus the clause's days, each of 24 hours. So with discharge completed at 14:00 and 90 days allowed, a claim goes at 13:59 on day 90 and is refused from 14:00. Many charters would allow the rest of that day.
-- **Is a voyage "claimed" when nobody knows whether its mail went?** Here it is, until the clerk has checked with the mail relay and settled the attempt. An attempt that's known to have failed doesn't count, or a relay that's down would cost the owner the claim.
-- **Which laytime terms have to be supported?** Here they're the usual tanker ones: running hours shared by all ports, notice time, and exceptions that stop the clock. There's no time at half rate, and no pumping warranty.
+None.
 
 ## Rules that must always hold
 1. No claim goes out without every document that the time-bar clause names.
@@ -18,10 +16,12 @@
 ## Other rules
 - Names of ports, causes, documents, vessels and voyages are compared without case, spaces or punctuation, except that two numbers stay apart: 1/23 isn't 12/3. A number counts in any script, so ２ is 2 and Ⅱ is II. Likewise Ａ is A, and the Turkish ı and İ are i. Accents count, and so do the vowel and tone signs of scripts such as Hindi and Thai. Optional marks, such as Arabic vowels, don't.
 - A voyage is its vessel and its number, so one with two charterers can only be claimed once. The number 0 still counts as a number: 00/26 is 0/26, and not 26. A ledger may have a voyage in two spellings, and either attempt holds it.
+- Laytime is running hours shared by all ports, with notice time and exceptions that stop the clock. There's no time at half rate, and no pumping warranty.
 - At each port, time runs from the end of the notice time or from all fast, whichever is first, until the hoses are disconnected.
 - The vessel is on demurrage from the minute that laytime is used up, so an ordinary exception that begins at that minute counts.
 - Delays may overlap, and the part of one that's outside its port's running time is ignored.
 - Port calls can't overlap, and the last has to be a discharge. A second call at a port needs its own name, such as "Rotterdam 2".
+- The deadline is an instant: the completion of discharge plus the clause's days, each of 24 hours. So with discharge completed at 14:00 and 90 days allowed, a claim goes at 13:59 on day 90 and is refused from 14:00.
 - With several discharge ports, the deadline is counted from the last.
 - A claim is refused if it comes to less than a cent, or if its statement of facts ends in the future.
 - An unknown field in charter.json is an error, so that a misspelled term isn't ignored.
@@ -29,10 +29,11 @@
 - An empty file doesn't meet the time-bar clause, and nor does the time sheet that the tool makes.
 - In documents/, hidden files, Office's lock files (`~$log.xlsx`) and editors' backups (`log.txt~`, `#log.txt#`) are skipped, and a subfolder is an error.
 - A document is taken for the time sheet by its name, compared as usual, or by its first line. That may spell the vessel and the voyage another way, follow a byte-order mark, or go on after the title and a space. A sheet for voyage 12/26 isn't one for voyage 12/2. A sheet that was only saved with other line ends is no longer exactly the present one.
-- An emptied letter or a failed editor calls the claim off. A letter that no longer states the amount is refused.
+- An emptied letter or a failed editor calls the claim off. A letter that no longer states the amount is refused. The rest of the letter is the clerk's to answer for.
 - A claim is refused if its terms, facts or documents have changed by the time that the clerk says yes.
 - An edited letter is kept in the temporary folder until its claim has been sent, and the tool says where.
 - The ledger's folder has to exist already, and a damaged ledger stops every command that needs it. For `start-ledger`, anything that's called ledger.json is a ledger, even a link that leads nowhere.
 - What's wrong with a voyage's files is reported before the ledger is looked for. What depends on the clock, such as the deadline, is reported after.
 - While one claim is going out, other sends and settlements wait for it. If the ledger is changed meanwhile all the same, the send leaves it alone, and its attempt has to be settled.
+- An unconfirmed attempt holds its voyage until it's settled. One that's known to have failed doesn't.
 - "Sent" means that the relay accepted the mail. A bounce that comes later doesn't reopen the voyage.
