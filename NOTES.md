@@ -1,24 +1,32 @@
 # Notes
 
 ## Open questions
-None.
+- Should a `discharge commenced` row with a `to` time be an error, as it is for the other milestones? Such a row used to be a delay, and a voyage that has one has to keep its sheet, so it's still a delay. It doesn't stand for the milestone under a pumping warranty.
 
 ## Rules that must always hold
 1. No claim goes out without every document that the time-bar clause names.
 2. No claim goes out on or after the deadline counted from completed discharge.
-3. The amount claimed is the minutes on demurrage times the rate per minute, rounded down to the cent.
+3. The amount claimed is the time sheet's demurrage lines, with half-demurrage lines at half, times the rate per minute, rounded down to the cent. Half minutes are kept exactly, across ports too, and only the amount is rounded.
 4. Each minute in port is charged at most once, and never while an agreed exception applies to it.
 5. A voyage that's recorded as claimed is never mailed again.
 6. The ledger records the attempt before any message is sent.
 7. No claim is mailed unless a ledger that exists shows its voyage as unclaimed.
 8. Starting a ledger never replaces or changes one that's there, even while others are working in that folder.
+9. Half time and a pumping warranty never make a claim larger than it would be with neither.
+10. A voyage with no half time, no pumping warranty and no `discharge commenced` milestone gets exactly the sheet that it got before the tool knew of them.
 
 ## Other rules
 - Names of ports, causes, documents, vessels and voyages are compared without case, spaces or punctuation, except that two numbers stay apart: 1/23 isn't 12/3. A number counts in any script, so ２ is 2 and Ⅱ is II. Likewise Ａ is A, and the Turkish ı and İ are i. Accents count, and so do the vowel and tone signs of scripts such as Hindi and Thai. Optional marks, such as Arabic vowels, don't.
 - A voyage is its vessel and its number, so one with two charterers can only be claimed once. The number 0 still counts as a number: 00/26 is 0/26, and not 26. A ledger may have a voyage in two spellings, and either attempt holds it.
-- Laytime is running hours shared by all ports, with notice time and exceptions that stop the clock. There's no time at half rate, and no pumping warranty.
+- Laytime is running hours shared by all ports, with notice time and exceptions that stop the clock.
 - At each port, time runs from the end of the notice time or from all fast, whichever is first, until the hoses are disconnected.
 - The vessel is on demurrage from the minute that laytime is used up, so an ordinary exception that begins at that minute counts.
+- On demurrage, each minute of a delay with a half-time cause counts as half a minute. In laytime it counts in full, unless the cause has `also_in_laytime`. An exception wins wherever it applies, and overlapping delays count half, never a quarter. A cause that `half_time` lists twice is an error.
+- If only half a minute of laytime is left, a minute that would count in full counts just that half, and the vessel is on demurrage from the next minute.
+- A pumping minute lies between discharge commenced and discharge completed, outside every delay whose cause is excused, half time or an exception, whether or not that term applies just then. The warranted hours are shared by the discharge ports in order. Once they're used up, further pumping minutes count for nothing, and all other minutes count as usual.
+- `discharge commenced` is needed at each discharge port under a pumping warranty, and is otherwise only shown. It's an error if it's repeated, at a loading port, before all fast or after discharge completed.
+- A half-time or excused delay has to touch its call, as an excepted one does.
+- A new line of the time sheet begins where a delay with an excepted or half-time cause begins or ends, and otherwise only where "Counts as" changes. A line's Time is the time that passed, and the totals are counted time. Of overlapping delays that halve a line, it names the one that began first, or on a tie the earlier row.
 - Delays may overlap, and the part of one that's outside its port's running time is ignored.
 - Port calls can't overlap, and the last has to be a discharge. A second call at a port needs its own name, such as "Rotterdam 2".
 - The deadline is an instant: the completion of discharge plus the clause's days, each of 24 hours. So with discharge completed at 14:00 and 90 days allowed, a claim goes at 13:59 on day 90 and is refused from 14:00.
