@@ -4,7 +4,7 @@ part laytime_rules
 import json { Json }
 import ./facts { Delay, Facts, PortCall }
 import ./names { Name }
-import ./stamp { Minute }
+import ./stamp { Halves, Minute }
 
 type Hundredths = Decimal(2)
 
@@ -26,44 +26,46 @@ data Stay { from: Minute, to: Minute, pauses: List<Pause> } where from <= to
 pub type Counting = laytime | demurrage | excepted(cause: Name)
 pub data Span { from: Minute, to: Minute, counting: Counting } where from < to
 
-// In minutes. `spans` has a list for each port call, and `used` includes the time on demurrage.
+// `spans` has a list for each port call, and `used` includes the time on demurrage.
 pub type Tally {
-  pub readonly allowed: Int,
-  pub readonly used: Size,
+  pub readonly allowed_minutes: Int,
+  pub readonly used: Halves,
   pub readonly spans: List<List<Span>>,
-} where allowed >= 0
+} where allowed_minutes >= 0
   // The time sheet's lines add up to its totals.
-  claim @spans.sum(lines => minutes_as(lines, :laytime)) == min(@used, @allowed)
-  claim @spans.sum(lines => minutes_as(lines, :demurrage)) == max(@used - @allowed, 0)
+  claim @spans.sum(lines => laytime_in(lines)) == min(@used, 2 * @allowed_minutes)
+  claim @spans.sum(lines => demurrage_in(lines)) == max(@used - 2 * @allowed_minutes, 0)
 
-pub fn Tally.demurrage(self) -> Size {
-  claim result == max(@used - @allowed, 0)
+pub fn Tally.demurrage(self) -> Halves {
+  claim result == max(@used - 2 * @allowed_minutes, 0)
 
-  if @used > @allowed { @used - @allowed } else { 0 }
+  if @used / 2 >= @allowed_minutes { @used - 2 * @allowed_minutes } else { 0 }
 }
 
 pub fn tally(statement: Facts, terms: Terms) -> Tally {
+  spec allowed = exact_halves(terms.allowed_hours)
+
   claim result.is_count_of(statement, terms)
 
   // Nobody is charged for more time than the vessel spent in port.
-  claim result.used <= statement.calls.sum(call => call.hoses_disconnected.minute - call.arrival())
+  claim result.used
+    <= 2 * statement.calls.sum(call => call.hoses_disconnected.minute - call.arrival())
 
   calls = statement.calls
-  allowed = minutes_in(terms.allowed_hours)
-  var used: Size = 0, spans = List<List<Span>>()
+  var used: Halves = 0, spans = List<List<Span>>()
   for at, call in calls {
     invariant used == used_in(calls[..at], terms) and spans.size == at
     invariant every done in 0..at {
       are_lines_for(spans[done], calls[done], terms, used_in(calls[..done], terms))
     }
 
-    invariant spans.sum(lines => minutes_as(lines, :laytime)) == min(used, allowed)
-    invariant spans.sum(lines => minutes_as(lines, :demurrage)) == max(used - allowed, 0)
+    invariant spans.sum(lines => laytime_in(lines)) == min(used, allowed)
+    invariant spans.sum(lines => demurrage_in(lines)) == max(used - allowed, 0)
 
     spans.push(count_call(call, terms, edit used))
   }
 
-  Tally { allowed, used, spans }
+  Tally { allowed_minutes: minutes_in(terms.allowed_hours), used, spans }
 }
 
 pub fn minutes_in(hours: Hours) -> Int {
@@ -119,30 +121,33 @@ fn stay_of(call: PortCall, terms: Terms) -> Stay {
 }
 
 // Cuts a call's running time into spans, and adds those that count to `used`.
-fn count_call(call: PortCall, terms: Terms, edit used: Size) -> List<Span> {
-  spec allowance = exact_minutes(terms.allowed_hours)
+fn count_call(call: PortCall, terms: Terms, edit used: Halves) -> List<Span> {
+  spec allowed = exact_halves(terms.allowed_hours)
 
+  proved require used % 2 == 0
+  claim used % 2 == 0
   claim used == used_until(call, terms, call.hoses_disconnected.minute, old used)
-  claim used - old used <= call.hoses_disconnected.minute - call.arrival()
+  claim used - old used <= 2 * (call.hoses_disconnected.minute - call.arrival())
   claim are_lines_for(result, call, terms, old used)
-  claim minutes_as(result, :laytime) == min(used, allowance) - min(old used, allowance)
-  claim minutes_as(result, :demurrage) == max(used, allowance) - max(old used, allowance)
+  claim laytime_in(result) == min(used, allowed) - min(old used, allowed)
+  claim demurrage_in(result) == max(used, allowed) - max(old used, allowed)
 
   stay = stay_of(call, terms)
-  allowed = minutes_in(terms.allowed_hours)
+  allowed_minutes = minutes_in(terms.allowed_hours)
   var spans = List<Span>(), from = stay.from
   while from < stay.to {
     invariant used == used_until(call, terms, from, old used)
+    invariant used % 2 == 0
     invariant run_from_to(spans, stay.from, from)
     invariant every span in spans { is_marked_right(span, call, terms, old used) }
-    invariant minutes_as(spans, :laytime) == min(used, allowed) - min(old used, allowed)
-    invariant minutes_as(spans, :demurrage) == max(used, allowed) - max(old used, allowed)
+    invariant laytime_in(spans) == min(used, allowed) - min(old used, allowed)
+    invariant demurrage_in(spans) == max(used, allowed) - max(old used, allowed)
 
-    span = next_span(stay, from, allowed - used)
+    span = next_span(stay, from, allowed_minutes - used / 2)
 
     // This is why a whole span can be added at once.
     proof span_counts_as_one(call, terms, from, span.to, old used)
-    if span.counting is not :excepted(_) { used += span.to - span.from }
+    if span.counting is not :excepted(_) { used += 2 * (span.to - span.from) }
     from = span.to
     spans.push(span)
   }

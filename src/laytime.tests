@@ -17,12 +17,12 @@ test "the example voyage, worked out by hand" {
   // Ras Tanura: 55h15 less 2h30 of shifting and 6h of weather. Rotterdam: 59h08 less 3h of
   // shifting. Its weather comes on demurrage, and counts.
   counted = tally(facts.parse(example), terms(72))
-  expect counted.used == (46 * 60 + 45) + (56 * 60 + 8)
-  expect counted.demurrage() == 30 * 60 + 53
+  expect counted.used == 2 * ((46 * 60 + 45) + (56 * 60 + 8))
+  expect counted.demurrage() == 2 * (30 * 60 + 53)
 
   // With laytime to spare, that weather is excepted too.
   roomy = tally(facts.parse(example), terms(100))
-  expect (roomy.used, roomy.demurrage()) == (counted.used - 180, 0)
+  expect (roomy.used, roomy.demurrage()) == (counted.used - 2 * 180, 0)
 }
 
 test "weather that begins just as laytime runs out counts, and a minute sooner it doesn't" {
@@ -30,7 +30,8 @@ test "weather that begins just as laytime runs out counts, and a minute sooner i
     weather = Holdup { cause: :weather, from: weather_begins, minutes: 10 }
     visit = Visit { notice: 0, all_fast: 0, work: 30, holdups: [weather] }
     statement = facts.parse("port,event,from,to\n{visit.rows("A", 0)}")
-    expect tally(statement, terms(0.2)).demurrage() == demurrage  // 12 of 32 minutes are allowed.
+    counted = tally(statement, terms(0.2))  // 12 of 32 minutes are allowed.
+    expect counted.demurrage() == 2 * demurrage
   }
 }
 
@@ -50,7 +51,7 @@ test "matches a count of one minute at a time" (first: Visit, second: Visit, thi
 
   statement = facts.parse("port,event,from,to\n{second.rows("A", 100)}{first.rows("B", 0)}")
   counted = tally(statement, terms(Hundredths.units(thirds * 5), 0.1))
-  expect (counted.used, counted.demurrage()) == (used, demurrage)
+  expect (counted.used, counted.demurrage()) == (2 * used, 2 * demurrage)
 
   spans = counted.spans.flat_map(port_spans => port_spans)
   expect spans.filter(span => span.counting is :demurrage).sum(span => span.to - span.from)

@@ -1,9 +1,10 @@
 // What the count has to be, a minute at a time, from the statement of facts and the terms alone.
+// Time that's used is in half minutes.
 part of laytime
 
 pub spec fn Tally.is_count_of(self, statement: Facts, terms: Terms) -> Bool {
   calls = statement.calls
-  @allowed == exact_minutes(terms.allowed_hours)
+  @allowed_minutes == exact_minutes(terms.allowed_hours)
     and @used == used_in(calls, terms)
     and @spans.size == calls.size
     and every at, call in calls {
@@ -21,16 +22,18 @@ spec fn used_until(call: PortCall, terms: Terms, until: Int, used_on_arrival: In
 
   if until <= start_of(call, terms) { return used_on_arrival }
   used = used_until(call, terms, until - 1, used_on_arrival)
-  if is_excepted(call, terms, until - 1, is_used_up(terms, used)) { used } else { used + 1 }
+  if is_excepted(call, terms, until - 1, is_used_up(terms, used)) { used } else { used + 2 }
 }
 
 spec fn start_of(call: PortCall, terms: Terms) -> Int {
   min(call.notice_tendered.minute + exact_minutes(terms.notice_hours), call.all_fast.minute)
 }
 
-spec fn is_used_up(terms: Terms, used: Int) -> Bool { used >= exact_minutes(terms.allowed_hours) }
+spec fn is_used_up(terms: Terms, used: Int) -> Bool { used >= exact_halves(terms.allowed_hours) }
 
 spec fn exact_minutes(hours: Hours) -> Int { hours.units * 60 / 100 }
+
+spec fn exact_halves(hours: Hours) -> Int { 2 * exact_minutes(hours) }
 
 spec fn is_excepted(call: PortCall, terms: Terms, minute: Int, is_on_demurrage: Bool) -> Bool {
   any delay in call.delays {
@@ -66,8 +69,12 @@ spec fn is_marked_right(line: Span, call: PortCall, terms: Terms, used_on_arriva
   }
 }
 
-spec fn minutes_as(lines: [Span], counting: Counting) -> Int {
-  lines.sum(line => if line.counting == counting { line.to - line.from } else { 0 })
+spec fn laytime_in(lines: [Span]) -> Int {
+  lines.sum(line => if line.counting is :laytime { 2 * (line.to - line.from) } else { 0 })
+}
+
+spec fn demurrage_in(lines: [Span]) -> Int {
+  lines.sum(line => if line.counting is :demurrage { 2 * (line.to - line.from) } else { 0 })
 }
 
 // Each excepted delay has an instant at which the vessel was at the port where it's listed.
@@ -166,11 +173,13 @@ proof fn span_counts_as_one(
     is_excepted(call, terms, minute, is_on_demurrage) == is_stopped
   }
 
-  require is_stopped or is_on_demurrage or used + (to - from) <= exact_minutes(terms.allowed_hours)
+  require is_stopped
+    or is_on_demurrage
+    or used + 2 * (to - from) <= exact_halves(terms.allowed_hours)
 
   claim every minute in from..=to {
     used_until(call, terms, minute, used_on_arrival)
-      == if is_stopped { used } else { used + (minute - from) }
+      == if is_stopped { used } else { used + 2 * (minute - from) }
   }
 
   decreases to - from

@@ -1,5 +1,6 @@
 // The demurrage rate, and the amount that it comes to.
 import json { Json }
+import ./stamp { Halves }
 
 pub type Money = Decimal(2)
 
@@ -21,29 +22,29 @@ pub data Rate is Json { amount: Price, currency: Currency, per: Period }
 
 const price_units_per_cent = 10_000
 
-// Returns what this many minutes cost, or none if that's too large to be held as Money.
-pub fn Rate.charge(self, minutes: Size) -> Money? {
+// Returns what this much time costs, or none if that's too large to be held as Money.
+pub fn Rate.charge(self, halves: Halves) -> Money? {
   // It's the minutes times the exact rate per minute, rounded down to the cent.
-  claim if result is some(owed) { owed.units == exact_cents(self, minutes) }
-  claim (result is none) == (exact_cents(self, minutes) > Int.max_value())
+  claim if result is some(owed) { owed.units == exact_cents(self, halves) }
+  claim (result is none) == (exact_cents(self, halves) > Int.max_value())
 
   // The charterer is never billed more than the time cost, and the owner loses less than a cent.
   claim if result is some(owed) {
-    shortfall = minutes * @amount.units - owed.units * 10_000 * @per.minutes
-    owed >= 0 and 0 <= shortfall < 10_000 * @per.minutes
+    shortfall = halves * @amount.units - owed.units * 2 * 10_000 * @per.minutes
+    owed >= 0 and 0 <= shortfall < 2 * 10_000 * @per.minutes
   }
 
   // Dividing last keeps a daily rate exact, though it may not divide into minutes.
-  cents = i128(minutes) * i128(@amount.units) / i128(@per.minutes * price_units_per_cent)
+  cents = i128(halves) * i128(@amount.units) / i128(2 * @per.minutes * price_units_per_cent)
   Money.units(try Int.of(cents))
 }
 
-spec fn exact_cents(rate: Rate, minutes: Int) -> Int {
-  millionths = minutes * rate.amount.units
+spec fn exact_cents(rate: Rate, halves: Int) -> Int {
+  half_millionths = halves * rate.amount.units
   match rate.per {
-    :minute => millionths / 10_000
-    :hour => millionths / (60 * 10_000)
-    :day => millionths / (24 * 60 * 10_000)
+    :minute => half_millionths / (2 * 10_000)
+    :hour => half_millionths / (2 * 60 * 10_000)
+    :day => half_millionths / (2 * 24 * 60 * 10_000)
   }
 }
 

@@ -5,6 +5,9 @@ import zone
 // Minutes since the start of 1970 in UTC, within the years 0 to 9999.
 pub type Minute = Int where -1_036_120_320 <= it <= 4_223_371_679
 
+// A length of time in half minutes, the least that a minute can count as, short of nothing.
+pub type Halves = Size
+
 // `offset` only says how the time is written. Compare times by `minute`.
 pub data Stamp { minute: Minute, offset: time.Offset }
 
@@ -29,10 +32,20 @@ pub Stamp is FromText {
 pub fn Stamp.moment(self) -> Moment { Moment.from_seconds(@minute * 60) }
 
 // As in "1d 02h 05m".
-pub fn format_minutes(minutes: Int) -> Text {
+pub fn format_minutes(minutes: Int, fraction: Str = "") -> Text {
   require minutes >= 0
 
-  "{minutes / 1440}d {(minutes / 60 % 24).zero_pad(2)}h {(minutes % 60).zero_pad(2)}m"
+  "{minutes / 1440}d {(minutes / 60 % 24).zero_pad(2)}h {(minutes % 60).zero_pad(2)}{fraction}m"
+}
+
+// As in "1d 02h 05.5m".
+pub fn format_halves(halves: Halves) -> Text { format_minutes(halves / 2, fraction_of(halves)) }
+
+// As in "1565.5 min".
+pub fn format_as_minutes(halves: Halves) -> Text { "{halves / 2}{fraction_of(halves)} min" }
+
+fn fraction_of(halves: Halves) -> Str {
+  if halves % 2 == 1 { ".5" } else { "" }
 }
 
 test "a time keeps its offset, and is the same minute in any zone" {
@@ -48,3 +61,5 @@ test "a time that's vague, or finer than a minute, isn't read" {
 }
 
 expect format_minutes(1565) == "1d 02h 05m"
+expect [Halves(1), 3130, 3131].map(format_halves) == ["0d 00h 00.5m", "1d 02h 05m", "1d 02h 05.5m"]
+expect [Halves(1), 3130, 3131].map(format_as_minutes) == ["0.5 min", "1565 min", "1565.5 min"]

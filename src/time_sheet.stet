@@ -3,7 +3,7 @@ import unicode
 import ./facts { PortCall }
 import ./laytime { Span }
 import ./names
-import ./stamp { Stamp, format_minutes }
+import ./stamp { Stamp, format_as_minutes, format_halves, format_minutes }
 import ./time_bar { Document }
 import ./voyage { Voyage }
 
@@ -25,10 +25,11 @@ pub fn write(sailed: Voyage) -> Text {
 // The figures that the claim comes down to.
 pub fn totals(sailed: Voyage) -> Text {
   tally = sailed.tally
+  demurrage = tally.demurrage()
   columns([
-    ["Laytime used", format_minutes(tally.used)],
-    ["Laytime allowed", format_minutes(tally.allowed)],
-    ["Time on demurrage", "{format_minutes(tally.demurrage())} ({tally.demurrage()} min)"],
+    ["Laytime used", format_halves(tally.used)],
+    ["Laytime allowed", format_minutes(tally.allowed_minutes)],
+    ["Time on demurrage", "{format_halves(demurrage)} ({format_as_minutes(demurrage)})"],
     ["Demurrage rate", sailed.terms.demurrage_rate.describe()],
     ["Demurrage due", sailed.amount_text()],
   ])
