@@ -117,6 +117,12 @@ pub fn Facts.end(self) -> Stamp {
   @calls[@calls.size - 1].hoses_disconnected
 }
 
+pub fn Delay.has_cause(self, cause: Name) -> Bool {
+  claim if @cause == cause { result }
+
+  names.key(@cause) == names.key(cause)
+}
+
 pub fn PortCall.arrival(self) -> Int { min(@notice_tendered.minute, @all_fast.minute) }
 
 // Puts together the rows of one port.

@@ -15,15 +15,34 @@ pub type Hours = Hundredths
 // says that this cause is excepted then too.
 pub data Exception is Json { cause: Name, also_on_demurrage: Bool = false }
 
-pub data Terms is Json { allowed_hours: Hours, notice_hours: Hours, exceptions: List<Exception> }
+// A cause of delay that counts half on demurrage, and in laytime only if the charter says so.
+pub data HalfTime is Json { cause: Name, also_in_laytime: Bool = false }
 
-// A delay whose cause is excepted.
-data Pause { from: Minute, to: Minute, cause: Name, also_on_demurrage: Bool }
+pub data Terms is Json {
+  allowed_hours: Hours,
+  notice_hours: Hours,
+  exceptions: List<Exception>,
+  half_time: List<HalfTime> = [],
+}
 
-// The part of a port call in which time runs.
-data Stay { from: Minute, to: Minute, pauses: List<Pause> } where from <= to
+// When an exception or a half-time term applies.
+type Scope = in_laytime | on_demurrage | always
 
-pub type Counting = laytime | demurrage | excepted(cause: Name)
+// A period that one of those terms covers.
+data Relief { from: Minute, to: Minute, cause: Name, scope: Scope }
+
+// The part of a port call in which time runs. Pauses stop the count, and halvings halve it.
+data Stay { from: Minute, to: Minute, pauses: List<Relief>, halvings: List<Relief> }
+  where from <= to
+
+pub type Counting =
+  | laytime
+  | half_laytime(cause: Name)
+  | laytime_runs_out  // It's one minute, for which only half a minute of laytime was left.
+  | demurrage
+  | half_demurrage(cause: Name)
+  | excepted(cause: Name)
+
 pub data Span { from: Minute, to: Minute, counting: Counting } where from < to
 
 // `spans` has a list for each port call, and `used` includes the time on demurrage.
@@ -74,12 +93,6 @@ pub fn minutes_in(hours: Hours) -> Int {
   hours.units / 5 * 3
 }
 
-fn Exception.covers(self, delay: Delay) -> Bool {
-  claim if @cause == delay.cause { result }
-
-  names.key(@cause) == names.key(delay.cause)
-}
-
 // Finds an excepted delay that doesn't even touch its call. It was probably typed with the wrong
 // port or date, and the time that it should have stopped would be charged for.
 pub fn stray_exception(call: PortCall, terms: Terms) -> Delay? {
@@ -87,7 +100,7 @@ pub fn stray_exception(call: PortCall, terms: Terms) -> Delay? {
 
   call.delays.first_where(delay => {
     (delay.to.minute < call.arrival() or delay.from.minute > call.hoses_disconnected.minute)
-      and terms.exceptions.any(exception => exception.covers(delay))
+      and terms.exceptions.any(exception => delay.has_cause(exception.cause))
   })
 }
 
@@ -96,58 +109,81 @@ pub fn stray_exception(call: PortCall, terms: Terms) -> Delay? {
 fn stay_of(call: PortCall, terms: Terms) -> Stay {
   claim result.from == start_of(call, terms) and result.to == call.hoses_disconnected.minute
   claim every minute: Int, is_on_demurrage: Bool {
-    is_paused(result.pauses, minute, is_on_demurrage)
+    is_relieved(result.pauses, minute, is_on_demurrage)
       == is_excepted(call, terms, minute, is_on_demurrage)
   }
 
-  var pauses = List<Pause>()
-  for at, delay in call.delays {
-    for exception in terms.exceptions {
-      invariant every pause in pauses { pause.comes_from(call.delays, terms.exceptions) }
-      invariant every done in call.delays[..at] { has_pauses(pauses, done, terms.exceptions) }
+  claim every minute: Int, is_on_demurrage: Bool {
+    is_relieved(result.halvings, minute, is_on_demurrage)
+      == is_halved(call, terms, minute, is_on_demurrage)
+  }
 
-      if not exception.covers(delay) { continue }
-      pauses.push(Pause {
+  exceptions = terms.exceptions.map(term => {
+    (term.cause, if term.also_on_demurrage { Scope.always } else { Scope.in_laytime })
+  })
+
+  half_time = terms.half_time.map(term => {
+    (term.cause, if term.also_in_laytime { Scope.always } else { Scope.on_demurrage })
+  })
+
+  notice_ends = call.notice_tendered.minute + minutes_in(terms.notice_hours)
+  Stay {
+    from: min(notice_ends, call.all_fast.minute),
+    to: call.hoses_disconnected.minute,
+    pauses: reliefs_for(call.delays, exceptions),
+    halvings: reliefs_for(call.delays, half_time),
+  }
+}
+
+// They keep the delays' order, which decides the cause that a line names.
+fn reliefs_for(delays: [Delay], causes: [(Name, Scope)]) -> List<Relief> {
+  claim every relief in result { relief.comes_from(delays, causes) }
+  claim every delay in delays { has_reliefs(result, delay, causes) }
+
+  var reliefs = List<Relief>()
+  for at, delay in delays {
+    for (cause, scope) in causes {
+      invariant every relief in reliefs { relief.comes_from(delays, causes) }
+      invariant every done in delays[..at] { has_reliefs(reliefs, done, causes) }
+
+      if not delay.has_cause(cause) { continue }
+      reliefs.push(Relief {
         from: delay.from.minute,
         to: delay.to.minute,
         cause: delay.cause,
-        also_on_demurrage: exception.also_on_demurrage,
+        scope,
       })
     }
   }
 
-  notice_ends = call.notice_tendered.minute + minutes_in(terms.notice_hours)
-  Stay { from: min(notice_ends, call.all_fast.minute), to: call.hoses_disconnected.minute, pauses }
+  reliefs
 }
 
 // Cuts a call's running time into spans, and adds those that count to `used`.
 fn count_call(call: PortCall, terms: Terms, edit used: Halves) -> List<Span> {
-  spec allowed = exact_halves(terms.allowed_hours)
+  spec allowance = exact_halves(terms.allowed_hours)
 
-  proved require used % 2 == 0
-  claim used % 2 == 0
   claim used == used_until(call, terms, call.hoses_disconnected.minute, old used)
   claim used - old used <= 2 * (call.hoses_disconnected.minute - call.arrival())
   claim are_lines_for(result, call, terms, old used)
-  claim laytime_in(result) == min(used, allowed) - min(old used, allowed)
-  claim demurrage_in(result) == max(used, allowed) - max(old used, allowed)
+  claim laytime_in(result) == min(used, allowance) - min(old used, allowance)
+  claim demurrage_in(result) == max(used, allowance) - max(old used, allowance)
 
   stay = stay_of(call, terms)
-  allowed_minutes = minutes_in(terms.allowed_hours)
+  allowed = 2 * i128(minutes_in(terms.allowed_hours))  // It may be too large for an Int.
   var spans = List<Span>(), from = stay.from
   while from < stay.to {
     invariant used == used_until(call, terms, from, old used)
-    invariant used % 2 == 0
     invariant run_from_to(spans, stay.from, from)
     invariant every span in spans { is_marked_right(span, call, terms, old used) }
     invariant laytime_in(spans) == min(used, allowed) - min(old used, allowed)
     invariant demurrage_in(spans) == max(used, allowed) - max(old used, allowed)
 
-    span = next_span(stay, from, allowed_minutes - used / 2)
+    span = next_span(stay, from, allowed - used)
 
     // This is why a whole span can be added at once.
     proof span_counts_as_one(call, terms, from, span.to, old used)
-    if span.counting is not :excepted(_) { used += 2 * (span.to - span.from) }
+    used += span.counted()
     from = span.to
     spans.push(span)
   }
@@ -155,33 +191,78 @@ fn count_call(call: PortCall, terms: Terms, edit used: Halves) -> List<Span> {
   spans
 }
 
-// Returns the span from `from` until a pause begins or ends, laytime runs out or the stay is over.
-fn next_span(stay: Stay, from: Minute, laytime_left: Int) -> Span {
+fn Span.counted(self) -> Halves {
+  match @counting {
+    :laytime | :demurrage => 2 * (@to - @from)
+    :half_laytime(_) | :laytime_runs_out | :half_demurrage(_) => @to - @from
+    :excepted(_) => 0
+  }
+}
+
+// Returns the span from `from` until a pause or a halving begins or ends, laytime runs out or the
+// stay is over.
+fn next_span(stay: Stay, from: Minute, halves_left: i128) -> Span {
   require from < stay.to
   claim result.from == from and result.to <= stay.to
   claim every minute in from..result.to {
-    (result.counting is :excepted(_)) == is_paused(stay.pauses, minute, laytime_left <= 0)
+    result.counting.is_right(
+      is_relieved(stay.pauses, minute, halves_left <= 0),
+      is_relieved(stay.halvings, minute, halves_left <= 0),
+      halves_left,
+    )
   }
 
-  claim if result.counting is :laytime { result.to - from <= laytime_left }
-  claim if result.counting is :demurrage { laytime_left <= 0 }
+  claim halves_left <= 0 or result.counted() <= halves_left
 
-  var to = stay.to
-  for at, pause in stay.pauses {
-    invariant every done in stay.pauses[..at] {
+  to = next_edge(stay.halvings, from, next_edge(stay.pauses, from, stay.to))
+  is_on_demurrage = halves_left <= 0
+  if first_cause(stay.pauses, from, is_on_demurrage) is some(cause) {
+    return Span { from, to, counting: :excepted(cause) }
+  }
+
+  if first_cause(stay.halvings, from, is_on_demurrage) is some(cause) {
+    if is_on_demurrage { return Span { from, to, counting: :half_demurrage(cause) } }
+    minutes = Int(min(to - from, halves_left))
+    return Span { from, to: from + minutes, counting: :half_laytime(cause) }
+  }
+
+  if is_on_demurrage { return Span { from, to, counting: :demurrage } }
+  if halves_left == 1 {
+    return Span { from, to: from + 1, counting: :laytime_runs_out }
+  }
+
+  Span { from, to: from + Int(min(to - from, halves_left / 2)), counting: :laytime }
+}
+
+// Returns the first time after `from` at which a relief begins or ends, or else `end`.
+fn next_edge(reliefs: [Relief], from: Minute, end: Minute) -> Minute {
+  require from < end
+  claim from < result <= end
+  claim every relief in reliefs {
+    not (from < relief.from < result) and not (from < relief.to < result)
+  }
+
+  var to = end
+  for at, relief in reliefs {
+    invariant every done in reliefs[..at] {
       not (from < done.from < to) and not (from < done.to < to)
     }
 
-    if from < pause.from < to { to = pause.from }
-    if from < pause.to < to { to = pause.to }
+    if from < relief.from < to { to = relief.from }
+    if from < relief.to < to { to = relief.to }
   }
 
-  is_on_demurrage = laytime_left <= 0
-  stopped_by = stay.pauses.first_where(pause => {
-    pause.from <= from < pause.to and (pause.also_on_demurrage or not is_on_demurrage)
-  })
+  to
+}
 
-  if stopped_by is some(pause) { return Span { from, to, counting: :excepted(pause.cause) } }
-  if is_on_demurrage { return Span { from, to, counting: :demurrage } }
-  Span { from, to: from + min(to - from, laytime_left), counting: :laytime }
+fn first_cause(reliefs: [Relief], minute: Minute, is_on_demurrage: Bool) -> Name? {
+  reliefs.first_where(relief => relief.applies(minute, is_on_demurrage))?.cause
+}
+
+fn Relief.applies(self, minute: Int, is_on_demurrage: Bool) -> Bool {
+  @from <= minute < @to and match @scope {
+    :in_laytime => not is_on_demurrage
+    :on_demurrage => is_on_demurrage
+    :always => true
+  }
 }

@@ -22,7 +22,15 @@ spec fn used_until(call: PortCall, terms: Terms, until: Int, used_on_arrival: In
 
   if until <= start_of(call, terms) { return used_on_arrival }
   used = used_until(call, terms, until - 1, used_on_arrival)
-  if is_excepted(call, terms, until - 1, is_used_up(terms, used)) { used } else { used + 2 }
+  used + halves_for(call, terms, until - 1, used)
+}
+
+// What one minute counts as.
+spec fn halves_for(call: PortCall, terms: Terms, minute: Int, used: Int) -> Int {
+  is_on_demurrage = is_used_up(terms, used)
+  if is_excepted(call, terms, minute, is_on_demurrage) { return 0 }
+  if is_halved(call, terms, minute, is_on_demurrage) { return 1 }
+  if is_on_demurrage { 2 } else { min(2, exact_halves(terms.allowed_hours) - used) }
 }
 
 spec fn start_of(call: PortCall, terms: Terms) -> Int {
@@ -38,7 +46,15 @@ spec fn exact_halves(hours: Hours) -> Int { 2 * exact_minutes(hours) }
 spec fn is_excepted(call: PortCall, terms: Terms, minute: Int, is_on_demurrage: Bool) -> Bool {
   any delay in call.delays {
     delay.from.minute <= minute < delay.to.minute and any exception in terms.exceptions {
-      exception.covers(delay) and (exception.also_on_demurrage or not is_on_demurrage)
+      delay.has_cause(exception.cause) and (exception.also_on_demurrage or not is_on_demurrage)
+    }
+  }
+}
+
+spec fn is_halved(call: PortCall, terms: Terms, minute: Int, is_on_demurrage: Bool) -> Bool {
+  any delay in call.delays {
+    delay.from.minute <= minute < delay.to.minute and any term in terms.half_time {
+      delay.has_cause(term.cause) and (term.also_in_laytime or is_on_demurrage)
     }
   }
 }
@@ -58,30 +74,47 @@ spec fn run_from_to(lines: [Span], from: Int, to: Int) -> Bool {
 
 spec fn is_marked_right(line: Span, call: PortCall, terms: Terms, used_on_arrival: Int) -> Bool {
   every minute in line.from..line.to {
-    is_on_demurrage = is_used_up(terms, used_until(call, terms, minute, used_on_arrival))
-    if is_excepted(call, terms, minute, is_on_demurrage) {
-      line.counting is :excepted(_)
-    } else if is_on_demurrage {
-      line.counting is :demurrage
-    } else {
-      line.counting is :laytime
-    }
+    used = used_until(call, terms, minute, used_on_arrival)
+    line.counting.is_right(
+      is_excepted(call, terms, minute, is_used_up(terms, used)),
+      is_halved(call, terms, minute, is_used_up(terms, used)),
+      exact_halves(terms.allowed_hours) - used,
+    )
+  }
+}
+
+spec fn Counting.is_right(self, is_stopped: Bool, is_half: Bool, halves_left: Int) -> Bool {
+  match self {
+    :excepted(_) => is_stopped
+    :half_laytime(_) => not is_stopped and is_half and halves_left > 0
+    :half_demurrage(_) => not is_stopped and is_half and halves_left <= 0
+    :laytime => not is_stopped and not is_half and halves_left > 1
+    :laytime_runs_out => not is_stopped and not is_half and halves_left == 1
+    :demurrage => not is_stopped and not is_half and halves_left <= 0
   }
 }
 
 spec fn laytime_in(lines: [Span]) -> Int {
-  lines.sum(line => if line.counting is :laytime { 2 * (line.to - line.from) } else { 0 })
+  lines.sum(line => match line.counting {
+    :laytime => 2 * (line.to - line.from)
+    :half_laytime(_) | :laytime_runs_out => line.to - line.from
+    else => 0
+  })
 }
 
 spec fn demurrage_in(lines: [Span]) -> Int {
-  lines.sum(line => if line.counting is :demurrage { 2 * (line.to - line.from) } else { 0 })
+  lines.sum(line => match line.counting {
+    :demurrage => 2 * (line.to - line.from)
+    :half_demurrage(_) => line.to - line.from
+    else => 0
+  })
 }
 
 // Each excepted delay has an instant at which the vessel was at the port where it's listed.
 pub spec fn has_own_exceptions(call: PortCall, terms: Terms) -> Bool {
   arrival = min(call.notice_tendered.minute, call.all_fast.minute)
   every delay in call.delays {
-    if any exception in terms.exceptions { exception.covers(delay) } {
+    if any exception in terms.exceptions { delay.has_cause(exception.cause) } {
       max(delay.from.minute, arrival) <= min(delay.to.minute, call.hoses_disconnected.minute)
     }
   }
@@ -118,8 +151,9 @@ pub proof fn nothing_is_overcharged(counted: Tally, statement: Facts, terms: Ter
     every line in counted.spans[at] {
       every minute in line.from..line.to {
         match line.counting {
-          :laytime => not is_excepted(call, terms, minute, false)
-          :demurrage => not is_excepted(call, terms, minute, true)
+          :laytime | :half_laytime(_) | :laytime_runs_out =>
+            not is_excepted(call, terms, minute, false)
+          :demurrage | :half_demurrage(_) => not is_excepted(call, terms, minute, true)
           :excepted(_) => true
         }
       }
@@ -129,33 +163,32 @@ pub proof fn nothing_is_overcharged(counted: Tally, statement: Facts, terms: Ter
 
 // The rest only helps to prove that the code gives that count.
 
-spec fn is_paused(pauses: [Pause], minute: Int, is_on_demurrage: Bool) -> Bool {
-  any pause in pauses {
-    pause.from <= minute < pause.to and (pause.also_on_demurrage or not is_on_demurrage)
+spec fn is_relieved(reliefs: [Relief], minute: Int, is_on_demurrage: Bool) -> Bool {
+  any relief in reliefs {
+    relief.from <= minute < relief.to
+      and relief.scope != if is_on_demurrage { Scope.in_laytime } else { Scope.on_demurrage }
   }
 }
 
-spec fn Pause.comes_from(self, delays: [Delay], exceptions: [Exception]) -> Bool {
+spec fn Relief.comes_from(self, delays: [Delay], causes: [(Name, Scope)]) -> Bool {
   any delay in delays {
-    any exception in exceptions { exception.covers(delay) and @is_for(delay, exception) }
+    any term in causes { delay.has_cause(term.0) and @is_for(delay, term.1) }
   }
 }
 
-spec fn has_pauses(pauses: [Pause], delay: Delay, exceptions: [Exception]) -> Bool {
-  every exception in exceptions {
-    if exception.covers(delay) {
-      any pause in pauses { pause.is_for(delay, exception) }
+spec fn has_reliefs(reliefs: [Relief], delay: Delay, causes: [(Name, Scope)]) -> Bool {
+  every term in causes {
+    if delay.has_cause(term.0) {
+      any relief in reliefs { relief.is_for(delay, term.1) }
     }
   }
 }
 
-spec fn Pause.is_for(self, delay: Delay, exception: Exception) -> Bool {
-  @from == delay.from.minute
-    and @to == delay.to.minute
-    and @also_on_demurrage == exception.also_on_demurrage
+spec fn Relief.is_for(self, delay: Delay, scope: Scope) -> Bool {
+  @from == delay.from.minute and @to == delay.to.minute and @scope == scope
 }
 
-// If no exception begins or ends in a span, each of its minutes counts as its first does, unless
+// If no relief begins or ends in a span, each of its minutes counts as its first does, unless
 // laytime runs out in it.
 proof fn span_counts_as_one(
   call: PortCall,
@@ -165,21 +198,15 @@ proof fn span_counts_as_one(
   used_on_arrival: Int,
 ) {
   spec used = used_until(call, terms, from, used_on_arrival)
-  spec is_on_demurrage = is_used_up(terms, used)
-  spec is_stopped = is_excepted(call, terms, from, is_on_demurrage)
+  spec each_minute = halves_for(call, terms, from, used)
 
   require start_of(call, terms) <= from <= to
-  require every minute in from..to {
-    is_excepted(call, terms, minute, is_on_demurrage) == is_stopped
-  }
-
-  require is_stopped
-    or is_on_demurrage
-    or used + 2 * (to - from) <= exact_halves(terms.allowed_hours)
+  require every minute in from..to { halves_for(call, terms, minute, used) == each_minute }
+  require is_used_up(terms, used)
+    or used + each_minute * (to - from) <= exact_halves(terms.allowed_hours)
 
   claim every minute in from..=to {
-    used_until(call, terms, minute, used_on_arrival)
-      == if is_stopped { used } else { used + 2 * (minute - from) }
+    used_until(call, terms, minute, used_on_arrival) == used + each_minute * (minute - from)
   }
 
   decreases to - from

@@ -6,8 +6,8 @@ import ./voyage { Voyage }
 const example_charter: Str = embed "../example/charter.json"
 const example_facts: Str = embed "../example/facts.csv"
 
-fn example() -> Dossier {
-  sailed = Voyage.new(json.decode<Charter>(example_charter), facts.parse(example_facts))
+fn example(charter_json: Str = example_charter, statement: Str = example_facts) -> Dossier {
+  sailed = Voyage.new(json.decode<Charter>(charter_json), facts.parse(statement))
   file_names = ["notice-of-readiness.eml", "protest", "pumping-log.jpg", "statement-of-facts.PDF"]
   Dossier.new(sailed, file_names.map(name => Document { name, bytes: concat(["signed {name}"]) }))
 }
@@ -42,6 +42,23 @@ test "the letter gives the figures, and lists what's attached" {
     Fjord Tankers AS
 
     """
+}
+
+test "the letter gives counted time, to the half minute" {
+  papers = example(
+    example_charter.replace(
+      `"exceptions"`,
+      `"half_time": [{"cause": "bad weather"}], "exceptions"`,
+    ),
+    example_facts.replace("12-27 04:00", "12-27 04:01"),
+  )
+  expect draft_letter(papers).contains("""
+    Laytime used       4d 05h 22.5m
+    Laytime allowed    3d 00h 00m
+    Time on demurrage  1d 05h 22.5m (1762.5 min)
+    Demurrage rate     USD 25,000.00 per day
+    Demurrage due      USD 30,598.95
+    """)
 }
 
 test "the mail has the time sheet and every document, named in the clause or not" {

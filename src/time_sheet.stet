@@ -72,13 +72,20 @@ fn heading(sailed: Voyage) -> Text {
     }
   })
 
-  "{title_label}{terms.title()}\n\n" + columns([
+  half_time = terms.laytime.half_time.map(term => {
+    if term.also_in_laytime { "{term.cause} (also in laytime)" } else { term.cause }
+  })
+
+  var rows: List<List<Text>> = [
     ["Owner", terms.owner],
     ["Charterer", terms.charterer],
     ["Charter party dated", "{terms.dated}"],
     ["Notice time", format_minutes(laytime.minutes_in(terms.laytime.notice_hours))],
     ["Exceptions", if exceptions.is_empty() { "none" } else { exceptions.join(", ") }],
-  ])
+  ]
+  if not half_time.is_empty() { rows.push(["Half time", half_time.join(", ")]) }
+
+  "{title_label}{terms.title()}\n\n{columns(rows)}"
 }
 
 // Lists every delay, so that one whose cause is misspelled or whose date is wrong can be seen.
@@ -105,7 +112,10 @@ fn count_of(call: PortCall, spans: [Span]) -> Text {
   for span in spans {
     counts_as = match span.counting {
       :laytime => "laytime"
+      :half_laytime(cause) => "half laytime: {cause}"
+      :laytime_runs_out => "half laytime: runs out"
       :demurrage => "demurrage"
+      :half_demurrage(cause) => "half demurrage: {cause}"
       :excepted(cause) => "excepted: {cause}"
     }
 

@@ -1,9 +1,11 @@
 import json
 import ./charter { Charter }
 import ./facts
-import ./visits { Small, Visit }
+import ./laytime
+import ./visits { Cause, Small, Visit }
 
 const example_charter: Str = embed "../example/charter.json"
+const example_facts: Str = embed "../example/facts.csv"
 
 // A line of a port's count, as the charterer reads it.
 data Line { from: Int, to: Int, time: Text, counts_as: Text }
@@ -59,4 +61,239 @@ test "a charterer who adds up the printed lines gets the printed totals" (
   expect figure(sheet, "Demurrage due")
     == "USD {(cents / 100).with_commas()}.{(cents % 100).zero_pad(2)}"
   expect lines.size >= 2
+}
+
+// The sheet for the example's charter with other laytime terms, from its exceptions on.
+fn sheet_under(laytime_terms: Str, statement: Str) -> Text {
+  terms = Charter {
+    ..json.decode<Charter>(example_charter),
+    laytime: json.decode_strict<laytime.Terms>(laytime_terms),
+  }
+
+  sheet = write(Voyage.new(terms, facts.parse(statement)))
+  sheet[sheet.find_bytes("Exceptions") else panic("it's on the sheet")..]
+}
+
+test "a cause in both lists stops laytime, and counts half on demurrage" {
+  terms = `
+    {
+      "allowed_hours": 72,
+      "notice_hours": 6,
+      "exceptions": [
+        {"cause": "bad weather"},
+        {"cause": "shifting to berth", "also_on_demurrage": true}
+      ],
+      "half_time": [{"cause": "bad weather"}]
+    }
+    `
+  expect sheet_under(terms, example_facts) == """
+    Exceptions           bad weather, shifting to berth (also on demurrage)
+    Half time            bad weather
+
+    RAS TANURA (loading)
+    Notice tendered           2026-12-01 06:00+03:00
+    All fast                  2026-12-02 10:30+03:00
+    Loading completed         2026-12-03 18:00+03:00
+    Hoses disconnected        2026-12-03 19:15+03:00
+    Delay: shifting to berth  2026-12-02 08:00+03:00 to 2026-12-02 10:30+03:00
+    Delay: bad weather        2026-12-02 20:00+03:00 to 2026-12-03 02:00+03:00
+
+    From                    To                            Time  Counts as
+    2026-12-01 12:00+03:00  2026-12-02 08:00+03:00  0d 20h 00m  laytime
+    2026-12-02 08:00+03:00  2026-12-02 10:30+03:00  0d 02h 30m  excepted: shifting to berth
+    2026-12-02 10:30+03:00  2026-12-02 20:00+03:00  0d 09h 30m  laytime
+    2026-12-02 20:00+03:00  2026-12-03 02:00+03:00  0d 06h 00m  excepted: bad weather
+    2026-12-03 02:00+03:00  2026-12-03 19:15+03:00  0d 17h 15m  laytime
+
+    ROTTERDAM (discharge)
+    Notice tendered           2026-12-24 22:00+01:00
+    All fast                  2026-12-26 12:00+01:00
+    Discharge completed       2026-12-27 14:00+01:00
+    Hoses disconnected        2026-12-27 15:08+01:00
+    Delay: awaiting berth     2026-12-24 22:00+01:00 to 2026-12-26 09:00+01:00
+    Delay: shifting to berth  2026-12-26 09:00+01:00 to 2026-12-26 12:00+01:00
+    Delay: bad weather        2026-12-27 01:00+01:00 to 2026-12-27 04:00+01:00
+
+    From                    To                            Time  Counts as
+    2026-12-25 04:00+01:00  2026-12-26 05:15+01:00  1d 01h 15m  laytime
+    2026-12-26 05:15+01:00  2026-12-26 09:00+01:00  0d 03h 45m  demurrage
+    2026-12-26 09:00+01:00  2026-12-26 12:00+01:00  0d 03h 00m  excepted: shifting to berth
+    2026-12-26 12:00+01:00  2026-12-27 01:00+01:00  0d 13h 00m  demurrage
+    2026-12-27 01:00+01:00  2026-12-27 04:00+01:00  0d 03h 00m  half demurrage: bad weather
+    2026-12-27 04:00+01:00  2026-12-27 15:08+01:00  0d 11h 08m  demurrage
+
+    Laytime used       4d 05h 23m
+    Laytime allowed    3d 00h 00m
+    Time on demurrage  1d 05h 23m (1763 min)
+    Demurrage rate     USD 25,000.00 per day
+    Demurrage due      USD 30,607.63
+
+    """
+}
+
+test "a half minute is carried to the next port, where laytime runs out on it" {
+  terms = `
+    {
+      "allowed_hours": 12,
+      "notice_hours": 6,
+      "exceptions": [{"cause": "strike"}],
+      "half_time": [{"cause": "storm"}, {"cause": "swell", "also_in_laytime": true}]
+    }
+    `
+  statement = """
+    port,event,from,to
+    Mongstad,notice tendered,2026-12-01 00:00+01:00,
+    Mongstad,all fast,2026-12-01 06:00+01:00,
+    Mongstad,storm,2026-12-01 07:00+01:00,2026-12-01 08:00+01:00
+    Mongstad,swell,2026-12-01 09:00+01:00,2026-12-01 11:01+01:00
+    Mongstad,strike,2026-12-01 10:00+01:00,2026-12-01 10:30+01:00
+    Mongstad,loading completed,2026-12-01 15:00+01:00,
+    Mongstad,hoses disconnected,2026-12-01 16:00+01:00,
+    Le Havre,notice tendered,2026-12-05 00:00+01:00,
+    Le Havre,all fast,2026-12-05 02:00+01:00,
+    Le Havre,storm,2026-12-05 08:00+01:00,2026-12-05 10:00+01:00
+    Le Havre,swell,2026-12-05 09:00+01:00,2026-12-05 11:01+01:00
+    Le Havre,discharge completed,2026-12-05 13:00+01:00,
+    Le Havre,hoses disconnected,2026-12-05 14:00+01:00,
+    """
+  expect sheet_under(terms, statement) == """
+    Exceptions           strike
+    Half time            storm, swell (also in laytime)
+
+    MONGSTAD (loading)
+    Notice tendered     2026-12-01 00:00+01:00
+    All fast            2026-12-01 06:00+01:00
+    Loading completed   2026-12-01 15:00+01:00
+    Hoses disconnected  2026-12-01 16:00+01:00
+    Delay: storm        2026-12-01 07:00+01:00 to 2026-12-01 08:00+01:00
+    Delay: swell        2026-12-01 09:00+01:00 to 2026-12-01 11:01+01:00
+    Delay: strike       2026-12-01 10:00+01:00 to 2026-12-01 10:30+01:00
+
+    From                    To                            Time  Counts as
+    2026-12-01 06:00+01:00  2026-12-01 07:00+01:00  0d 01h 00m  laytime
+    2026-12-01 07:00+01:00  2026-12-01 08:00+01:00  0d 01h 00m  laytime
+    2026-12-01 08:00+01:00  2026-12-01 09:00+01:00  0d 01h 00m  laytime
+    2026-12-01 09:00+01:00  2026-12-01 10:00+01:00  0d 01h 00m  half laytime: swell
+    2026-12-01 10:00+01:00  2026-12-01 10:30+01:00  0d 00h 30m  excepted: strike
+    2026-12-01 10:30+01:00  2026-12-01 11:01+01:00  0d 00h 31m  half laytime: swell
+    2026-12-01 11:01+01:00  2026-12-01 16:00+01:00  0d 04h 59m  laytime
+
+    LE HAVRE (discharge)
+    Notice tendered      2026-12-05 00:00+01:00
+    All fast             2026-12-05 02:00+01:00
+    Discharge completed  2026-12-05 13:00+01:00
+    Hoses disconnected   2026-12-05 14:00+01:00
+    Delay: storm         2026-12-05 08:00+01:00 to 2026-12-05 10:00+01:00
+    Delay: swell         2026-12-05 09:00+01:00 to 2026-12-05 11:01+01:00
+
+    From                    To                            Time  Counts as
+    2026-12-05 02:00+01:00  2026-12-05 05:15+01:00  0d 03h 15m  laytime
+    2026-12-05 05:15+01:00  2026-12-05 05:16+01:00  0d 00h 01m  half laytime: runs out
+    2026-12-05 05:16+01:00  2026-12-05 08:00+01:00  0d 02h 44m  demurrage
+    2026-12-05 08:00+01:00  2026-12-05 09:00+01:00  0d 01h 00m  half demurrage: storm
+    2026-12-05 09:00+01:00  2026-12-05 10:00+01:00  0d 01h 00m  half demurrage: storm
+    2026-12-05 10:00+01:00  2026-12-05 11:01+01:00  0d 01h 01m  half demurrage: swell
+    2026-12-05 11:01+01:00  2026-12-05 14:00+01:00  0d 02h 59m  demurrage
+
+    Laytime used       0d 19h 13.5m
+    Laytime allowed    0d 12h 00m
+    Time on demurrage  0d 07h 13.5m (433.5 min)
+    Demurrage rate     USD 25,000.00 per day
+    Demurrage due      USD 7,526.04
+
+    """
+}
+
+test "the most laytime that can be written is still allowed" {
+  terms = `{"allowed_hours": 92233720368547758.05, "notice_hours": 6, "exceptions": []}`
+  expect figure(sheet_under(terms, example_facts), "Time on demurrage") == "0d 00h 00m (0 min)"
+}
+
+// A slow model of the rules, which decides each minute by itself and then joins them into lines.
+data Model { halves_left: Int, lines: List<Line> = [] }
+
+fn Model.add_call(edit self, visit: Visit, start: Int) {
+  holdups = visit.holdups.sorted_by(holdup => holdup.from)
+  begins = min(visit.notice + 6, visit.all_fast)
+  for minute in begins..visit.end() + 2 {
+    under_way = holdups.filter(holdup => holdup.from <= minute < holdup.from + holdup.minutes)
+    (counts_as, halves) = @decide(under_way.map(holdup => holdup.cause))
+    @halves_left -= halves
+
+    is_edge = minute == begins or holdups.any(holdup => {
+      holdup.cause is :weather | :shifting | :storm | :swell
+        and (minute == holdup.from or minute == holdup.from + holdup.minutes)
+    })
+
+    if is_edge or @lines[@lines.size - 1].counts_as != counts_as {
+      @lines.push(Line { from: start + minute, to: 0, time: "", counts_as })
+    }
+
+    edit line = @lines[@lines.size - 1]
+    line.to = start + minute + 1
+    line.time = format_minutes(line.to - line.from)
+  }
+}
+
+// Says what a minute with these delays counts as, and for how many halves.
+fn Model.decide(self, causes: [Cause]) -> (Text, Int) {
+  if @halves_left <= 0 {
+    if causes.has(:shifting) { return ("excepted: shifting to berth", 0) }
+    half =
+      causes.first_where(cause => cause is :weather | :storm | :swell) else return ("demurrage", 2)
+    return ("half demurrage: {half.text}", 1)
+  }
+
+  if causes.first_where(cause => cause is :weather | :shifting) is some(cause) {
+    return ("excepted: {cause.text}", 0)
+  }
+
+  if causes.has(:swell) { return ("half laytime: swell", 1) }
+  if @halves_left == 1 { ("half laytime: runs out", 1) } else { ("laytime", 2) }
+}
+
+fn hours_of(minutes: Int) -> Text { "{minutes / 60}.{(minutes % 60 * 100 / 60).zero_pad(2)}" }
+
+const model_terms = `
+  {
+    "allowed_hours": ALLOWED,
+    "notice_hours": 0.1,
+    "exceptions": [
+      {"cause": "Bad Weather"},
+      {"cause": "shifting to berth", "also_on_demurrage": true}
+    ],
+    "half_time": [
+      {"cause": "SWELL", "also_in_laytime": true},
+      {"cause": "storm"},
+      {"cause": "bad-weather"}
+    ]
+  }
+  `
+
+test "the lines and the amount are those of a count of one minute at a time" (
+  first: Visit,
+  second: Visit,
+  thirds: Small,
+) {
+  var model = Model { halves_left: 2 * 3 * thirds }
+  model.add_call(first, 0)
+  model.add_call(second, 100)
+
+  sheet = sheet_under(
+    model_terms.replace("ALLOWED", hours_of(3 * thirds)),
+    "port,event,from,to\n{first.rows("A", 0)}{second.rows("B", 100)}",
+  )
+  lines = sheet.lines().filter_map(read_line)
+  expect lines == model.lines
+  expect figure(sheet, "Laytime used") == format_halves(2 * 3 * thirds - model.halves_left)
+
+  // The charterer can get the amount from the printed lines alone.
+  halves = lines.sum(line => {
+    if line.counts_as == "demurrage" { return 2 * minutes_written(line.time) }
+    if line.counts_as.starts_with("half demurrage: ") { minutes_written(line.time) } else { 0 }
+  })
+
+  cents = halves * 2_500_000 / (2 * 1440)
+  expect figure(sheet, "Demurrage due")
+    == "USD {(cents / 100).with_commas()}.{(cents % 100).zero_pad(2)}"
 }

@@ -8,6 +8,8 @@ pub table Cause | text: Str {
   weather       | "bad weather"
   shifting      | "shifting to berth"
   no_cargo      | "awaiting cargo"
+  storm         | "storm"
+  swell         | "swell"
 }
 
 pub data Holdup { cause: Cause, from: Small, minutes: Small }
