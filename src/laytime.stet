@@ -25,6 +25,12 @@ pub data Terms is Json {
   half_time: List<HalfTime> = [],
 }
 
+// What the terms can say of a delay's cause.
+pub table Treatment | description: Str {
+  excepted          | "is an agreed exception"
+  half_time         | "counts as half time"
+}
+
 // When an exception or a half-time term applies.
 type Scope = in_laytime | on_demurrage | always
 
@@ -93,15 +99,29 @@ pub fn minutes_in(hours: Hours) -> Int {
   hours.units / 5 * 3
 }
 
-// Finds an excepted delay that doesn't even touch its call. It was probably typed with the wrong
-// port or date, and the time that it should have stopped would be charged for.
-pub fn stray_exception(call: PortCall, terms: Terms) -> Delay? {
-  claim (result is none) == has_own_exceptions(call, terms)
+pub fn Terms.half_time_causes(self) -> List<Name> { @half_time.map(term => term.cause) }
 
-  call.delays.first_where(delay => {
-    (delay.to.minute < call.arrival() or delay.from.minute > call.hoses_disconnected.minute)
-      and terms.exceptions.any(exception => delay.has_cause(exception.cause))
-  })
+// If several terms name the delay's cause, it's the strongest one's.
+fn Terms.treatment(self, delay: Delay) -> Treatment? {
+  claim (result is not none) == is_named(self, delay)
+
+  if @exceptions.any(term => delay.has_cause(term.cause)) { return :excepted }
+  if @half_time.any(term => delay.has_cause(term.cause)) { return :half_time }
+  none
+}
+
+// Finds a delay that the terms name, but that doesn't even touch its call. It was probably typed
+// with the wrong port or date, and the time that it should have covered would be miscounted.
+pub fn stray_delay(call: PortCall, terms: Terms) -> (Delay, Treatment)? {
+  claim (result is none) == has_own_delays(call, terms)
+
+  for delay in call.delays {
+    if delay.to.minute < call.arrival() or delay.from.minute > call.hoses_disconnected.minute {
+      if terms.treatment(delay) is some(treatment) { return (delay, treatment) }
+    }
+  }
+
+  none
 }
 
 // Time runs from the end of the notice time or from all fast, whichever is first, until the hoses

@@ -110,11 +110,17 @@ spec fn demurrage_in(lines: [Span]) -> Int {
   })
 }
 
-// Each excepted delay has an instant at which the vessel was at the port where it's listed.
-pub spec fn has_own_exceptions(call: PortCall, terms: Terms) -> Bool {
+// Whether any term has the delay's cause, whenever that term applies.
+spec fn is_named(terms: Terms, delay: Delay) -> Bool {
+  (any exception in terms.exceptions { delay.has_cause(exception.cause) })
+    or (any term in terms.half_time { delay.has_cause(term.cause) })
+}
+
+// Each such delay has an instant at which the vessel was at the port where it's listed.
+pub spec fn has_own_delays(call: PortCall, terms: Terms) -> Bool {
   arrival = min(call.notice_tendered.minute, call.all_fast.minute)
   every delay in call.delays {
-    if any exception in terms.exceptions { delay.has_cause(exception.cause) } {
+    if is_named(terms, delay) {
       max(delay.from.minute, arrival) <= min(delay.to.minute, call.hoses_disconnected.minute)
     }
   }

@@ -102,6 +102,11 @@ test "a voyage folder that's wrong is reported by file" with scenarios {
 test "a misspelled or impossible term isn't passed over" with scenarios {
   (original, replacement, field) = each(
     ("also_on_demurrage", "also_on_demurage", "also_on_demurage"),
+    (
+      `"exceptions"`,
+      `"half_time": [{"cause": "fog", "in_laytime": true}], "exceptions"`,
+      "in_laytime",
+    ),
     ("25000", "0", "amount"),
     ("25000", "0.0000001", "amount"),
     ("72", "-72", "allowed_hours"),
@@ -132,10 +137,28 @@ test "a clause that lists a document twice is an error" with scenarios {
   })
 }
 
-fn outside_call(port: Str, cause: Str, from: Str) -> CommandResult {
+fn add_terms(members: Str) {
+  change_file("v/charter.json", `"exceptions"`, "{members}, \"exceptions\"")
+}
+
+test "a cause that half_time lists twice is an error" with scenarios {
+  in_office(() => {
+    add_terms(`"half_time": [{"cause": "storm"}, {"cause": "STORM!", "also_in_laytime": true}]`)
+    expect run_command(each("send v", "check v", "sheet v"), input: "y\n")
+      == stopped(2, `v/charter.json: half_time lists "STORM!" twice`)
+    expect mails() == []
+  })
+}
+
+fn outside_call(
+  port: Str,
+  cause: Str,
+  from: Str,
+  treatment: Str = "is an agreed exception",
+) -> CommandResult {
   stopped(
     2,
-    "v/facts.csv: {port}: \"{cause}\" from {from} is an agreed exception, "
+    "v/facts.csv: {port}: \"{cause}\" from {from} {treatment}, "
       + "but is outside this port call, so check its port and times",
   )
 }
@@ -149,7 +172,7 @@ test "an exception that's typed under the wrong port isn't charged for" with sce
   })
 }
 
-test "an exception has to touch its call, and any other delay needn't" with scenarios {
+test "a delay that the terms name has to touch its call, and any other needn't" with scenarios {
   (from, to, does_touch) = each(
     ("2026-12-24 20:00+01:00", "2026-12-24 21:59+01:00", false),
     ("2026-12-24 20:00+01:00", "2026-12-24 21:00Z", true),
@@ -157,8 +180,13 @@ test "an exception has to touch its call, and any other delay needn't" with scen
     ("2026-12-27 15:08+01:00", "2026-12-27 20:00+01:00", true),
     ("2026-12-27 15:09+01:00", "2026-12-27 20:00+01:00", false),
   )
-  (cause, is_excepted) = each(("BAD-WEATHER", true), ("bad wether", false))
+  (cause, treatment) = each(
+    ("BAD-WEATHER", "is an agreed exception"),
+    ("Storm", "counts as half time"),
+    ("bad wether", ""),
+  )
   in_office(() => {
+    if cause == "Storm" { add_terms(`"half_time": [{"cause": "storm"}]`) }
     write_file("v/facts.csv", "{example_facts}Rotterdam,{cause},{from},{to}\n")
 
     // The call begins at 22:00 whichever of these comes first.
@@ -168,8 +196,8 @@ test "an exception has to touch its call, and any other delay needn't" with scen
     }
 
     ran = run_command("sheet v")
-    if is_excepted and not does_touch {
-      expect ran == outside_call("Rotterdam", cause, from)
+    if treatment != "" and not does_touch {
+      expect ran == outside_call("Rotterdam", cause, from, treatment)
     } else {
       expect ran.exit_code == 0 and ran.stdout.contains("Delay: {cause}")
     }

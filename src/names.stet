@@ -28,6 +28,28 @@ pub fn key(name: Str) -> Text {
   kept
 }
 
+pub fn first_repeated(listed: [Name]) -> Name? {
+  claim (result is none) == are_distinct(listed)
+
+  var seen = Set<Text>()
+  for at, name in listed {
+    invariant every known: Text {
+      seen.has(known) == any done in 0..at { key(listed[done]) == known }
+    }
+
+    if seen.has(key(name)) { return name }
+    seen.add(key(name))
+  }
+
+  none
+}
+
+pub spec fn are_distinct(listed: [Name]) -> Bool {
+  every later in 0..listed.size {
+    every earlier in 0..later { key(listed[earlier]) != key(listed[later]) }
+  }
+}
+
 // The key of a voyage's number also drops the zeros that begin a number, so T01 is T1 and 00 is 0.
 pub fn voyage_key(voyage: Str) -> Text {
   var kept = "", is_after_digit = false, is_after_leading_zero = false

@@ -44,27 +44,11 @@ pub spec fn Clause.is_met_by(self, documents: [Document]) -> Bool {
 pub fn Clause.repeated_name(self) -> Name? {
   claim (result is none) == @lists_each_once()
 
-  var seen = Set<Text>()
-  for at, name in @documents {
-    invariant every key: Text {
-      seen.has(key) == any done in 0..at { names.key(@documents[done]) == key }
-    }
-
-    if seen.has(names.key(name)) { return name }
-    seen.add(names.key(name))
-  }
-
-  none
+  names.first_repeated(@documents)
 }
 
 // Otherwise one file would do for two documents.
-pub spec fn Clause.lists_each_once(self) -> Bool {
-  every later in 0..@documents.size {
-    every earlier in 0..later {
-      names.key(@documents[earlier]) != names.key(@documents[later])
-    }
-  }
-}
+pub spec fn Clause.lists_each_once(self) -> Bool { names.are_distinct(@documents) }
 
 // The clause may name a file with or without its extension. An empty file is no document.
 pub fn Document.answers_to(self, name: Str) -> Bool {

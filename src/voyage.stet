@@ -6,6 +6,7 @@ import ./facts { Facts }
 import ./failure { Failure, unusable }
 import ./laytime { Tally }
 import ./money { Money }
+import ./names
 import ./stamp { Stamp }
 
 pub type Voyage {
@@ -39,8 +40,9 @@ pub fn Voyage.new(take terms: Charter, take statement: Facts) -> Voyage fails Fa
 
 pub fn load(folder: Path) -> Voyage fails Failure {
   claim if succeeds { result.terms.time_bar.lists_each_once() }
+  claim if succeeds { names.are_distinct(result.terms.laytime.half_time_causes()) }
   claim if succeeds {
-    every call in result.statement.calls { laytime.has_own_exceptions(call, result.terms.laytime) }
+    every call in result.statement.calls { laytime.has_own_delays(call, result.terms.laytime) }
   }
 
   terms_path: Path = "{folder}/charter.json"
@@ -55,16 +57,20 @@ pub fn load(folder: Path) -> Voyage fails Failure {
     )
   }
 
+  if names.first_repeated(terms.laytime.half_time_causes()) is some(cause) {
+    fail unusable("{terms_path.display()}: half_time lists \"{cause}\" twice")
+  }
+
   facts_path: Path = "{folder}/facts.csv"
   statement = facts.parse(read_text(facts_path)) catch facts.Invalid(e) {
     fail unusable("{facts_path.display()}: {e.message}")
   }
 
   for call in statement.calls {
-    delay = laytime.stray_exception(call, terms.laytime) else continue
+    (delay, treatment) = laytime.stray_delay(call, terms.laytime) else continue
     fail unusable(
-      "{facts_path.display()}: {call.port}: \"{delay.cause}\" from {delay.from} is an agreed "
-        + "exception, but is outside this port call, so check its port and times"
+      "{facts_path.display()}: {call.port}: \"{delay.cause}\" from {delay.from} "
+        + "{treatment.description}, but is outside this port call, so check its port and times"
     )
   }
 
