@@ -13,12 +13,16 @@ pub data PortCall {
   operation: Operation,
   notice_tendered: Stamp,
   all_fast: Stamp,
+  discharge_commenced: Stamp?,
   completed: Stamp,
   hoses_disconnected: Stamp,
   delays: List<Delay>,
 }
   where notice_tendered.minute <= completed.minute,
-    all_fast.minute <= completed.minute <= hoses_disconnected.minute
+    all_fast.minute <= completed.minute <= hoses_disconnected.minute,
+    if discharge_commenced is some(commenced) {
+      operation is :discharge and all_fast.minute <= commenced.minute <= completed.minute
+    }
 
 pub type Facts { pub readonly calls: List<PortCall> } where calls.size > 0
   // Each call is over before any later one begins, so no minute belongs to two ports.
@@ -40,6 +44,7 @@ table Milestone       | label: Str {
   notice_tendered     | "notice tendered"
   all_fast            | "all fast"
   loading_completed   | "loading completed"
+  discharge_commenced | "discharge commenced"
   discharge_completed | "discharge completed"
   hoses_disconnected  | "hoses disconnected"
 }
@@ -48,7 +53,12 @@ table Milestone       | label: Str {
 data Row is csv.Csv { port: Name, event: Name, from: Stamp, to: Stamp? }
 
 fn Row.milestone(self) -> Milestone? {
-  Milestone.all.first_where(known => names.key(known.label) == names.key(@event))
+  event = names.key(@event)
+  milestone = try Milestone.all.first_where(known => names.key(known.label) == event)
+
+  // Older statements could only give this as a delay, and their time sheets mustn't change.
+  if milestone is :discharge_commenced and @to is not none { return none }
+  milestone
 }
 
 fn Row.is_at(self, port: Str) -> Bool { names.key(@port) == names.key(port) }
@@ -186,8 +196,32 @@ fn port_call(rows: [Row]) -> PortCall fails Invalid {
     fail invalid(port, "the hoses are disconnected before {operation.name} is completed")
   }
 
+  discharge_commenced = times.get(:discharge_commenced)
+  if discharge_commenced is some(commenced) {
+    if operation is :loading {
+      fail invalid(port, "discharge is commenced at a loading port")
+    }
+
+    if commenced.minute < all_fast.minute {
+      fail invalid(port, "discharge is commenced before all is fast")
+    }
+
+    if commenced.minute > completed.minute {
+      fail invalid(port, "discharge is commenced after it's completed")
+    }
+  }
+
   delays.sort_by(delay => delay.from.minute)
-  PortCall { port, operation, notice_tendered, all_fast, completed, hoses_disconnected, delays }
+  PortCall {
+    port,
+    operation,
+    notice_tendered,
+    all_fast,
+    discharge_commenced,
+    completed,
+    hoses_disconnected,
+    delays,
+  }
 }
 
 fn time_of(times: Map<Milestone, Stamp>, milestone: Milestone, port: Str) -> Stamp fails Invalid {
@@ -208,6 +242,7 @@ spec fn PortCall.records(self, row: Row) -> Bool {
     some(:notice_tendered) => @notice_tendered == row.from
     some(:all_fast) => @all_fast == row.from
     some(:loading_completed) => @operation is :loading and @completed == row.from
+    some(:discharge_commenced) => @discharge_commenced == row.from
     some(:discharge_completed) => @operation is :discharge and @completed == row.from
     some(:hoses_disconnected) => @hoses_disconnected == row.from
     none => any delay in @delays { row.is_delay(delay) }
@@ -223,6 +258,9 @@ spec fn PortCall.is_backed_by(self, rows: [Row]) -> Bool {
 
   has_milestone(rows, @port, :notice_tendered, @notice_tendered)
     and has_milestone(rows, @port, :all_fast, @all_fast)
+    and (if @discharge_commenced is some(commenced) {
+      has_milestone(rows, @port, :discharge_commenced, commenced)
+    })
     and has_milestone(rows, @port, completion, @completed)
     and has_milestone(rows, @port, :hoses_disconnected, @hoses_disconnected)
     and every delay in @delays {

@@ -59,6 +59,36 @@ test "facts that contradict each other are refused" {
     == "Rotterdam: the call begins before the one at Ras Tanura ends"
 }
 
+fn commenced(port: Str, time: Str) -> Text { "{port},Discharge Commenced,2026-{time}+01:00,\n" }
+
+test "discharge commences once, at a discharge port, between all fast and its completion" {
+  (rows, expected) = each(
+    (commenced("Rotterdam", "12-26 11:59"), "Rotterdam: discharge is commenced before all is fast"),
+    (commenced("Rotterdam", "12-26 12:00"), "no problem"),
+    (commenced("Rotterdam", "12-27 14:00"), "no problem"),
+    (
+      commenced("Rotterdam", "12-27 14:01"),
+      "Rotterdam: discharge is commenced after it's completed",
+    ),
+    (
+      commenced("Ras Tanura", "12-03 12:00"),
+      "Ras Tanura: discharge is commenced at a loading port",
+    ),
+    (
+      commenced("Rotterdam", "12-26 13:00").repeat(2),
+      `Rotterdam: "discharge commenced" is there twice`,
+    ),
+  )
+  expect problem(example + rows) == expected
+}
+
+test "discharge commenced with a to time is a delay, as it was before it became a milestone" {
+  row = "Rotterdam,discharge commenced,2026-12-26 13:00+01:00,2026-12-26 13:00+01:00"
+  call = parse(example + row).calls[1]
+  expect call.discharge_commenced is none
+  expect call.delays.any(delay => delay.cause == "discharge commenced")
+}
+
 test "a call may begin at the minute that the last one ends, but no sooner" {
   expect problem_with("12-03 19:15+03:00", "12-24 22:00+01:00") == "no problem"
   expect problem_with("12-03 19:15+03:00", "12-24 22:01+01:00")

@@ -93,12 +93,14 @@ fn facts_of(call: PortCall) -> Text {
   var rows: List<List<Text>> = [
     ["Notice tendered", "{call.notice_tendered}"],
     ["All fast", "{call.all_fast}"],
-    [
-      if call.operation is :loading { "Loading completed" } else { "Discharge completed" },
-      "{call.completed}",
-    ],
-    ["Hoses disconnected", "{call.hoses_disconnected}"],
   ]
+  if call.discharge_commenced is some(commenced) {
+    rows.push(["Discharge commenced", "{commenced}"])
+  }
+
+  completion = if call.operation is :loading { "Loading completed" } else { "Discharge completed" }
+  rows.push([completion, "{call.completed}"])
+  rows.push(["Hoses disconnected", "{call.hoses_disconnected}"])
   for delay in call.delays {
     rows.push(["Delay: {delay.cause}", "{delay.from} to {delay.to}"])
   }

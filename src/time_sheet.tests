@@ -204,6 +204,53 @@ test "a half minute is carried to the next port, where laytime runs out on it" {
     """
 }
 
+const thirty_hours_of_discharge = """
+  port,event,from,to
+  Mongstad,notice tendered,2026-12-01 00:00+01:00,
+  Mongstad,all fast,2026-12-01 06:00+01:00,
+  Mongstad,loading completed,2026-12-01 15:00+01:00,
+  Mongstad,hoses disconnected,2026-12-01 16:00+01:00,
+  Le Havre,notice tendered,2026-12-05 00:00+01:00,
+  Le Havre,all fast,2026-12-05 04:00+01:00,
+  Le Havre,discharge commenced,2026-12-05 04:00+01:00,
+  Le Havre,discharge completed,2026-12-06 10:00+01:00,
+  Le Havre,hoses disconnected,2026-12-06 13:00+01:00,
+  """
+
+test "without a warranty, discharge commenced is only shown" {
+  terms = `{"allowed_hours": 36, "notice_hours": 6, "exceptions": [], "half_time": []}`
+  expect sheet_under(terms, thirty_hours_of_discharge) == """
+    Exceptions           none
+
+    MONGSTAD (loading)
+    Notice tendered     2026-12-01 00:00+01:00
+    All fast            2026-12-01 06:00+01:00
+    Loading completed   2026-12-01 15:00+01:00
+    Hoses disconnected  2026-12-01 16:00+01:00
+
+    From                    To                            Time  Counts as
+    2026-12-01 06:00+01:00  2026-12-01 16:00+01:00  0d 10h 00m  laytime
+
+    LE HAVRE (discharge)
+    Notice tendered      2026-12-05 00:00+01:00
+    All fast             2026-12-05 04:00+01:00
+    Discharge commenced  2026-12-05 04:00+01:00
+    Discharge completed  2026-12-06 10:00+01:00
+    Hoses disconnected   2026-12-06 13:00+01:00
+
+    From                    To                            Time  Counts as
+    2026-12-05 04:00+01:00  2026-12-06 06:00+01:00  1d 02h 00m  laytime
+    2026-12-06 06:00+01:00  2026-12-06 13:00+01:00  0d 07h 00m  demurrage
+
+    Laytime used       1d 19h 00m
+    Laytime allowed    1d 12h 00m
+    Time on demurrage  0d 07h 00m (420 min)
+    Demurrage rate     USD 25,000.00 per day
+    Demurrage due      USD 7,291.66
+
+    """
+}
+
 test "the most laytime that can be written is still allowed" {
   terms = `{"allowed_hours": 92233720368547758.05, "notice_hours": 6, "exceptions": []}`
   expect figure(sheet_under(terms, example_facts), "Time on demurrage") == "0d 00h 00m (0 min)"
