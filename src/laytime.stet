@@ -1,5 +1,5 @@
 // Counts the time that a voyage used in port, under the charter's laytime terms.
-part laytime_rules
+part laytime_rules, pumping
 
 import json { Json }
 import ./facts { Delay, Facts, PortCall }
@@ -23,15 +23,17 @@ pub data Terms is Json {
   notice_hours: Hours,
   exceptions: List<Exception>,
   half_time: List<HalfTime> = [],
+  pumping: Warranty?,
 }
 
 // What the terms can say of a delay's cause.
 pub table Treatment | description: Str {
   excepted          | "is an agreed exception"
   half_time         | "counts as half time"
+  excused           | "is excused under the pumping warranty"
 }
 
-// When an exception or a half-time term applies.
+// When an exception, a half-time term or the pumping warranty applies.
 type Scope = in_laytime | on_demurrage | always
 
 // A period that one of those terms covers.
@@ -51,11 +53,13 @@ pub type Counting =
 
 pub data Span { from: Minute, to: Minute, counting: Counting } where from < to
 
-// `spans` has a list for each port call, and `used` includes the time on demurrage.
+// `used` includes the time on demurrage. `spans` and `pumping_minutes` have an item for each port
+// call, and pumping is only counted under a warranty.
 pub type Tally {
   pub readonly allowed_minutes: Int,
   pub readonly used: Halves,
   pub readonly spans: List<List<Span>>,
+  pub readonly pumping_minutes: List<Size>,
 } where allowed_minutes >= 0
   // The time sheet's lines add up to its totals.
   claim @spans.sum(lines => laytime_in(lines)) == min(@used, 2 * @allowed_minutes)
@@ -78,19 +82,25 @@ pub fn tally(statement: Facts, terms: Terms) -> Tally {
 
   calls = statement.calls
   var used: Halves = 0, spans = List<List<Span>>()
+  var pumped: Size = 0, pumping_minutes = List<Size>()
   for at, call in calls {
     invariant used == used_in(calls[..at], terms) and spans.size == at
     invariant every done in 0..at {
-      are_lines_for(spans[done], calls[done], terms, used_in(calls[..done], terms))
+      are_lines_for(spans[done], calls[done], terms, carried_from(calls[..done], terms))
     }
+
+    invariant pumped == pumped_in(calls[..at], terms) and pumping_minutes.size == at
+    invariant every done in 0..at { pumping_minutes[done] == pumped_at(calls[done], terms) }
 
     invariant spans.sum(lines => laytime_in(lines)) == min(used, allowed)
     invariant spans.sum(lines => demurrage_in(lines)) == max(used - allowed, 0)
 
-    spans.push(count_call(call, terms, edit used))
+    pumped_on_arrival = pumped
+    spans.push(count_call(call, terms, edit used, edit pumped))
+    pumping_minutes.push(pumped - pumped_on_arrival)
   }
 
-  Tally { allowed_minutes: minutes_in(terms.allowed_hours), used, spans }
+  Tally { allowed_minutes: minutes_in(terms.allowed_hours), used, spans, pumping_minutes }
 }
 
 pub fn minutes_in(hours: Hours) -> Int {
@@ -107,7 +117,8 @@ fn Terms.treatment(self, delay: Delay) -> Treatment? {
 
   if @exceptions.any(term => delay.has_cause(term.cause)) { return :excepted }
   if @half_time.any(term => delay.has_cause(term.cause)) { return :half_time }
-  none
+  warranty = try @pumping
+  if warranty.excused.any(cause => delay.has_cause(cause)) { :excused } else { none }
 }
 
 // Finds a delay that the terms name, but that doesn't even touch its call. It was probably typed
@@ -126,11 +137,12 @@ pub fn stray_delay(call: PortCall, terms: Terms) -> (Delay, Treatment)? {
 
 // Time runs from the end of the notice time or from all fast, whichever is first, until the hoses
 // are disconnected.
-fn stay_of(call: PortCall, terms: Terms) -> Stay {
+fn stay_of(call: PortCall, terms: Terms, slow_pumping: [Relief]) -> Stay {
   claim result.from == start_of(call, terms) and result.to == call.hoses_disconnected.minute
   claim every minute: Int, is_on_demurrage: Bool {
     is_relieved(result.pauses, minute, is_on_demurrage)
-      == is_excepted(call, terms, minute, is_on_demurrage)
+      == (is_excepted(call, terms, minute, is_on_demurrage)
+        or is_relieved(slow_pumping, minute, is_on_demurrage))
   }
 
   claim every minute: Int, is_on_demurrage: Bool {
@@ -150,7 +162,7 @@ fn stay_of(call: PortCall, terms: Terms) -> Stay {
   Stay {
     from: min(notice_ends, call.all_fast.minute),
     to: call.hoses_disconnected.minute,
-    pauses: reliefs_for(call.delays, exceptions),
+    pauses: reliefs_for(call.delays, exceptions) + slow_pumping,
     halvings: reliefs_for(call.delays, half_time),
   }
 }
@@ -179,30 +191,32 @@ fn reliefs_for(delays: [Delay], causes: [(Name, Scope)]) -> List<Relief> {
   reliefs
 }
 
-// Cuts a call's running time into spans, and adds those that count to `used`.
-fn count_call(call: PortCall, terms: Terms, edit used: Halves) -> List<Span> {
+// Cuts a call's running time into spans, and adds them to `used` and its pumping to `pumped`.
+fn count_call(call: PortCall, terms: Terms, edit used: Halves, edit pumped: Size) -> List<Span> {
   spec allowance = exact_halves(terms.allowed_hours)
+  spec carried = Carried { used: old used, pumped: old pumped }
 
-  claim used == used_until(call, terms, call.hoses_disconnected.minute, old used)
+  claim pumped == old pumped + pumped_at(call, terms)
+  claim used == used_until(call, terms, call.hoses_disconnected.minute, carried)
   claim used - old used <= 2 * (call.hoses_disconnected.minute - call.arrival())
-  claim are_lines_for(result, call, terms, old used)
+  claim are_lines_for(result, call, terms, carried)
   claim laytime_in(result) == min(used, allowance) - min(old used, allowance)
   claim demurrage_in(result) == max(used, allowance) - max(old used, allowance)
 
-  stay = stay_of(call, terms)
+  stay = stay_of(call, terms, count_pumping(call, terms, edit pumped))
   allowed = 2 * i128(minutes_in(terms.allowed_hours))  // It may be too large for an Int.
   var spans = List<Span>(), from = stay.from
   while from < stay.to {
-    invariant used == used_until(call, terms, from, old used)
+    invariant used == used_until(call, terms, from, carried)
     invariant run_from_to(spans, stay.from, from)
-    invariant every span in spans { is_marked_right(span, call, terms, old used) }
+    invariant every span in spans { is_marked_right(span, call, terms, carried) }
     invariant laytime_in(spans) == min(used, allowed) - min(old used, allowed)
     invariant demurrage_in(spans) == max(used, allowed) - max(old used, allowed)
 
     span = next_span(stay, from, allowed - used)
 
     // This is why a whole span can be added at once.
-    proof span_counts_as_one(call, terms, from, span.to, old used)
+    proof span_counts_as_one(call, terms, from, span.to, carried)
     used += span.counted()
     from = span.to
     spans.push(span)

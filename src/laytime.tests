@@ -10,6 +10,7 @@ fn terms(allowed_hours: Hours, notice_hours: Hours = 6) -> Terms {
       Exception { cause: "Bad Weather" },
       Exception { cause: "shifting to berth", also_on_demurrage: true },
     ],
+    pumping: none,
   }
 }
 

@@ -7,28 +7,46 @@ pub spec fn Tally.is_count_of(self, statement: Facts, terms: Terms) -> Bool {
   @allowed_minutes == exact_minutes(terms.allowed_hours)
     and @used == used_in(calls, terms)
     and @spans.size == calls.size
+    and @pumping_minutes.size == calls.size
     and every at, call in calls {
-      are_lines_for(@spans[at], call, terms, used_in(calls[..at], terms))
+      are_lines_for(@spans[at], call, terms, carried_from(calls[..at], terms))
+        and @pumping_minutes[at] == pumped_at(call, terms)
     }
+}
+
+// The half minutes that were used at earlier ports, and the minutes that were pumped there.
+spec data Carried { used: Int, pumped: Int }
+
+spec fn carried_from(calls: [PortCall], terms: Terms) -> Carried {
+  Carried { used: used_in(calls, terms), pumped: pumped_in(calls, terms) }
 }
 
 spec fn used_in(calls: [PortCall], terms: Terms) -> Int {
   last = calls.last() else return 0
-  used_until(last, terms, last.hoses_disconnected.minute, used_in(calls[..calls.size - 1], terms))
+  earlier = calls[..calls.size - 1]
+  carried = Carried { used: used_in(earlier, terms), pumped: pumped_in(earlier, terms) }
+  used_until(last, terms, last.hoses_disconnected.minute, carried)
 }
 
-spec fn used_until(call: PortCall, terms: Terms, until: Int, used_on_arrival: Int) -> Int {
+spec fn used_until(call: PortCall, terms: Terms, until: Int, carried: Carried) -> Int {
   decreases max(until - start_of(call, terms), 0)
 
-  if until <= start_of(call, terms) { return used_on_arrival }
-  used = used_until(call, terms, until - 1, used_on_arrival)
-  used + halves_for(call, terms, until - 1, used)
+  if until <= start_of(call, terms) { return carried.used }
+  used = used_until(call, terms, until - 1, carried)
+  used + halves_for(call, terms, until - 1, used, carried.pumped)
 }
 
 // What one minute counts as.
-spec fn halves_for(call: PortCall, terms: Terms, minute: Int, used: Int) -> Int {
+spec fn halves_for(
+  call: PortCall,
+  terms: Terms,
+  minute: Int,
+  used: Int,
+  pumped_on_arrival: Int,
+) -> Int {
   is_on_demurrage = is_used_up(terms, used)
   if is_excepted(call, terms, minute, is_on_demurrage) { return 0 }
+  if is_slow(call, terms, minute, pumped_on_arrival) { return 0 }
   if is_halved(call, terms, minute, is_on_demurrage) { return 1 }
   if is_on_demurrage { 2 } else { min(2, exact_halves(terms.allowed_hours) - used) }
 }
@@ -59,10 +77,38 @@ spec fn is_halved(call: PortCall, terms: Terms, minute: Int, is_on_demurrage: Bo
   }
 }
 
+spec fn is_slow(call: PortCall, terms: Terms, minute: Int, pumped_on_arrival: Int) -> Bool {
+  warranty = terms.pumping else return false
+  is_pumping(call, terms, minute)
+    and pumped_on_arrival + pumped_until(call, terms, minute) >= exact_minutes(warranty.hours)
+}
+
+spec fn is_pumping(call: PortCall, terms: Terms, minute: Int) -> Bool {
+  commenced = call.discharge_commenced else return false
+  commenced.minute <= minute < call.completed.minute and every delay in call.delays {
+    if is_named(terms, delay) { minute < delay.from.minute or delay.to.minute <= minute }
+  }
+}
+
+spec fn pumped_in(calls: [PortCall], terms: Terms) -> Int {
+  calls.sum(call => pumped_at(call, terms))
+}
+
+spec fn pumped_at(call: PortCall, terms: Terms) -> Int {
+  if terms.pumping is none { 0 } else { pumped_until(call, terms, call.completed.minute) }
+}
+
+spec fn pumped_until(call: PortCall, terms: Terms, until: Int) -> Int {
+  decreases max(until - call.all_fast.minute, 0)
+
+  if until <= call.all_fast.minute { return 0 }
+  pumped_until(call, terms, until - 1) + if is_pumping(call, terms, until - 1) { 1 } else { 0 }
+}
+
 // The lines have each minute of the call's running time once, and mark it as the count does.
-spec fn are_lines_for(lines: [Span], call: PortCall, terms: Terms, used_on_arrival: Int) -> Bool {
+spec fn are_lines_for(lines: [Span], call: PortCall, terms: Terms, carried: Carried) -> Bool {
   run_from_to(lines, start_of(call, terms), call.hoses_disconnected.minute)
-    and every line in lines { is_marked_right(line, call, terms, used_on_arrival) }
+    and every line in lines { is_marked_right(line, call, terms, carried) }
 }
 
 spec fn run_from_to(lines: [Span], from: Int, to: Int) -> Bool {
@@ -72,11 +118,12 @@ spec fn run_from_to(lines: [Span], from: Int, to: Int) -> Bool {
     and every at in 1..lines.size { lines[at - 1].to == lines[at].from }
 }
 
-spec fn is_marked_right(line: Span, call: PortCall, terms: Terms, used_on_arrival: Int) -> Bool {
+spec fn is_marked_right(line: Span, call: PortCall, terms: Terms, carried: Carried) -> Bool {
   every minute in line.from..line.to {
-    used = used_until(call, terms, minute, used_on_arrival)
+    used = used_until(call, terms, minute, carried)
     line.counting.is_right(
-      is_excepted(call, terms, minute, is_used_up(terms, used)),
+      is_excepted(call, terms, minute, is_used_up(terms, used))
+        or is_slow(call, terms, minute, carried.pumped),
       is_halved(call, terms, minute, is_used_up(terms, used)),
       exact_halves(terms.allowed_hours) - used,
     )
@@ -114,6 +161,8 @@ spec fn demurrage_in(lines: [Span]) -> Int {
 spec fn is_named(terms: Terms, delay: Delay) -> Bool {
   (any exception in terms.exceptions { delay.has_cause(exception.cause) })
     or (any term in terms.half_time { delay.has_cause(term.cause) })
+    or (terms.pumping is some(warranty)
+      and any cause in warranty.excused { delay.has_cause(cause) })
 }
 
 // Each such delay has an instant at which the vessel was at the port where it's listed.
@@ -196,28 +245,23 @@ spec fn Relief.is_for(self, delay: Delay, scope: Scope) -> Bool {
 
 // If no relief begins or ends in a span, each of its minutes counts as its first does, unless
 // laytime runs out in it.
-proof fn span_counts_as_one(
-  call: PortCall,
-  terms: Terms,
-  from: Int,
-  to: Int,
-  used_on_arrival: Int,
-) {
-  spec used = used_until(call, terms, from, used_on_arrival)
-  spec each_minute = halves_for(call, terms, from, used)
+proof fn span_counts_as_one(call: PortCall, terms: Terms, from: Int, to: Int, carried: Carried) {
+  spec used = used_until(call, terms, from, carried)
+  spec each_minute = halves_for(call, terms, from, used, carried.pumped)
 
   require start_of(call, terms) <= from <= to
-  require every minute in from..to { halves_for(call, terms, minute, used) == each_minute }
+  require every minute in from..to {
+    halves_for(call, terms, minute, used, carried.pumped) == each_minute
+  }
+
   require is_used_up(terms, used)
     or used + each_minute * (to - from) <= exact_halves(terms.allowed_hours)
 
   claim every minute in from..=to {
-    used_until(call, terms, minute, used_on_arrival) == used + each_minute * (minute - from)
+    used_until(call, terms, minute, carried) == used + each_minute * (minute - from)
   }
 
   decreases to - from
 
-  if to > from {
-    span_counts_as_one(call, terms, from, to - 1, used_on_arrival)
-  }
+  if to > from { span_counts_as_one(call, terms, from, to - 1, carried) }
 }

@@ -14,7 +14,10 @@ const byte_order_mark = "\u{feff}"
 pub fn write(sailed: Voyage) -> Text {
   var sections: List<Text> = [heading(sailed)]
   for at, call in sailed.statement.calls {
-    sections.push(facts_of(call))
+    has_warranty = sailed.terms.laytime.pumping is not none and call.operation is :discharge
+    sections.push(
+      facts_of(call, if has_warranty { sailed.tally.pumping_minutes[at] } else { none })
+    )
     sections.push(count_of(call, sailed.tally.spans[at]))
   }
 
@@ -84,12 +87,21 @@ fn heading(sailed: Voyage) -> Text {
     ["Exceptions", if exceptions.is_empty() { "none" } else { exceptions.join(", ") }],
   ]
   if not half_time.is_empty() { rows.push(["Half time", half_time.join(", ")]) }
+  if terms.laytime.pumping is some(warranty) {
+    excused = if warranty.excused.is_empty() {
+      ""
+    } else {
+      ", excused: {warranty.excused.join(", ")}"
+    }
+
+    rows.push(["Pumping warranty", format_minutes(laytime.minutes_in(warranty.hours)) + excused])
+  }
 
   "{title_label}{terms.title()}\n\n{columns(rows)}"
 }
 
 // Lists every delay, so that one whose cause is misspelled or whose date is wrong can be seen.
-fn facts_of(call: PortCall) -> Text {
+fn facts_of(call: PortCall, pumping_minutes: Size?) -> Text {
   var rows: List<List<Text>> = [
     ["Notice tendered", "{call.notice_tendered}"],
     ["All fast", "{call.all_fast}"],
@@ -101,6 +113,7 @@ fn facts_of(call: PortCall) -> Text {
   completion = if call.operation is :loading { "Loading completed" } else { "Discharge completed" }
   rows.push([completion, "{call.completed}"])
   rows.push(["Hoses disconnected", "{call.hoses_disconnected}"])
+  if pumping_minutes is some(minutes) { rows.push(["Pumping time", format_minutes(minutes)]) }
   for delay in call.delays {
     rows.push(["Delay: {delay.cause}", "{delay.from} to {delay.to}"])
   }

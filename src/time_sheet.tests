@@ -251,6 +251,122 @@ test "without a warranty, discharge commenced is only shown" {
     """
 }
 
+test "slow pumping uses no laytime" {
+  terms = `{"allowed_hours": 36, "notice_hours": 6, "exceptions": [], "pumping": {"hours": 24}}`
+  expect sheet_under(terms, thirty_hours_of_discharge) == """
+    Exceptions           none
+    Pumping warranty     1d 00h 00m
+
+    MONGSTAD (loading)
+    Notice tendered     2026-12-01 00:00+01:00
+    All fast            2026-12-01 06:00+01:00
+    Loading completed   2026-12-01 15:00+01:00
+    Hoses disconnected  2026-12-01 16:00+01:00
+
+    From                    To                            Time  Counts as
+    2026-12-01 06:00+01:00  2026-12-01 16:00+01:00  0d 10h 00m  laytime
+
+    LE HAVRE (discharge)
+    Notice tendered      2026-12-05 00:00+01:00
+    All fast             2026-12-05 04:00+01:00
+    Discharge commenced  2026-12-05 04:00+01:00
+    Discharge completed  2026-12-06 10:00+01:00
+    Hoses disconnected   2026-12-06 13:00+01:00
+    Pumping time         1d 06h 00m
+
+    From                    To                            Time  Counts as
+    2026-12-05 04:00+01:00  2026-12-06 04:00+01:00  1d 00h 00m  laytime
+    2026-12-06 04:00+01:00  2026-12-06 10:00+01:00  0d 06h 00m  excepted: slow pumping
+    2026-12-06 10:00+01:00  2026-12-06 12:00+01:00  0d 02h 00m  laytime
+    2026-12-06 12:00+01:00  2026-12-06 13:00+01:00  0d 01h 00m  demurrage
+
+    Laytime used       1d 13h 00m
+    Laytime allowed    1d 12h 00m
+    Time on demurrage  0d 01h 00m (60 min)
+    Demurrage rate     USD 25,000.00 per day
+    Demurrage due      USD 1,041.66
+
+    """
+}
+
+test "the warranted hours are shared by two ports, and other minutes count as usual" {
+  terms = `
+    {
+      "allowed_hours": 23,
+      "notice_hours": 6,
+      "exceptions": [{"cause": "bad weather"}],
+      "half_time": [{"cause": "storm"}],
+      "pumping": {"hours": 24, "excused": ["shore stoppage"]}
+    }
+    `
+  statement = """
+    port,event,from,to
+    Le Havre,notice tendered,2026-12-05 00:00+01:00,
+    Le Havre,all fast,2026-12-05 04:00+01:00,
+    Le Havre,discharge commenced,2026-12-05 06:00+01:00,
+    Le Havre,shore stoppage,2026-12-05 10:00+01:00,2026-12-05 13:00+01:00
+    Le Havre,discharge completed,2026-12-06 00:00+01:00,
+    Le Havre,hoses disconnected,2026-12-06 01:00+01:00,
+    Rotterdam,notice tendered,2026-12-08 00:00+01:00,
+    Rotterdam,all fast,2026-12-08 02:00+01:00,
+    Rotterdam,discharge commenced,2026-12-08 03:00+01:00,
+    Rotterdam,bad weather,2026-12-08 05:00+01:00,2026-12-08 06:00+01:00
+    Rotterdam,ship's pump failure,2026-12-08 07:00+01:00,2026-12-08 09:00+01:00
+    Rotterdam,shore stoppage,2026-12-08 15:00+01:00,2026-12-08 16:00+01:00
+    Rotterdam,storm,2026-12-08 17:00+01:00,2026-12-08 18:00+01:00
+    Rotterdam,discharge completed,2026-12-08 20:00+01:00,
+    Rotterdam,hoses disconnected,2026-12-08 21:00+01:00,
+    """
+  expect sheet_under(terms, statement) == """
+    Exceptions           bad weather
+    Half time            storm
+    Pumping warranty     1d 00h 00m, excused: shore stoppage
+
+    LE HAVRE (discharge)
+    Notice tendered        2026-12-05 00:00+01:00
+    All fast               2026-12-05 04:00+01:00
+    Discharge commenced    2026-12-05 06:00+01:00
+    Discharge completed    2026-12-06 00:00+01:00
+    Hoses disconnected     2026-12-06 01:00+01:00
+    Pumping time           0d 15h 00m
+    Delay: shore stoppage  2026-12-05 10:00+01:00 to 2026-12-05 13:00+01:00
+
+    From                    To                            Time  Counts as
+    2026-12-05 04:00+01:00  2026-12-06 01:00+01:00  0d 21h 00m  laytime
+
+    ROTTERDAM (discharge)
+    Notice tendered             2026-12-08 00:00+01:00
+    All fast                    2026-12-08 02:00+01:00
+    Discharge commenced         2026-12-08 03:00+01:00
+    Discharge completed         2026-12-08 20:00+01:00
+    Hoses disconnected          2026-12-08 21:00+01:00
+    Pumping time                0d 14h 00m
+    Delay: bad weather          2026-12-08 05:00+01:00 to 2026-12-08 06:00+01:00
+    Delay: ship's pump failure  2026-12-08 07:00+01:00 to 2026-12-08 09:00+01:00
+    Delay: shore stoppage       2026-12-08 15:00+01:00 to 2026-12-08 16:00+01:00
+    Delay: storm                2026-12-08 17:00+01:00 to 2026-12-08 18:00+01:00
+
+    From                    To                            Time  Counts as
+    2026-12-08 02:00+01:00  2026-12-08 04:00+01:00  0d 02h 00m  laytime
+    2026-12-08 04:00+01:00  2026-12-08 05:00+01:00  0d 01h 00m  demurrage
+    2026-12-08 05:00+01:00  2026-12-08 06:00+01:00  0d 01h 00m  demurrage
+    2026-12-08 06:00+01:00  2026-12-08 13:00+01:00  0d 07h 00m  demurrage
+    2026-12-08 13:00+01:00  2026-12-08 15:00+01:00  0d 02h 00m  excepted: slow pumping
+    2026-12-08 15:00+01:00  2026-12-08 16:00+01:00  0d 01h 00m  demurrage
+    2026-12-08 16:00+01:00  2026-12-08 17:00+01:00  0d 01h 00m  excepted: slow pumping
+    2026-12-08 17:00+01:00  2026-12-08 18:00+01:00  0d 01h 00m  half demurrage: storm
+    2026-12-08 18:00+01:00  2026-12-08 20:00+01:00  0d 02h 00m  excepted: slow pumping
+    2026-12-08 20:00+01:00  2026-12-08 21:00+01:00  0d 01h 00m  demurrage
+
+    Laytime used       1d 10h 30m
+    Laytime allowed    0d 23h 00m
+    Time on demurrage  0d 11h 30m (690 min)
+    Demurrage rate     USD 25,000.00 per day
+    Demurrage due      USD 11,979.16
+
+    """
+}
+
 test "the most laytime that can be written is still allowed" {
   terms = `{"allowed_hours": 92233720368547758.05, "notice_hours": 6, "exceptions": []}`
   expect figure(sheet_under(terms, example_facts), "Time on demurrage") == "0d 00h 00m (0 min)"
