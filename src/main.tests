@@ -107,6 +107,8 @@ test "a misspelled or impossible term isn't passed over" with scenarios {
       `"half_time": [{"cause": "fog", "in_laytime": true}], "exceptions"`,
       "in_laytime",
     ),
+    (`"exceptions"`, `"pumping": {"hours": 24.01}, "exceptions"`, "pumping.hours"),
+    (`"exceptions"`, `"pumping": {"hours": 24, "excuses": []}, "exceptions"`, "excuses"),
     ("25000", "0", "amount"),
     ("25000", "0.0000001", "amount"),
     ("72", "-72", "allowed_hours"),
@@ -150,6 +152,33 @@ test "a cause that half_time lists twice is an error" with scenarios {
   })
 }
 
+const commenced_row = "Rotterdam,discharge commenced,2026-12-26 12:00+01:00,\n"
+
+test "under a warranty, each discharge port needs discharge commenced" with scenarios {
+  in_office(() => {
+    add_terms(`"pumping": {"hours": 20}`)
+    write_file("v/facts.csv", example_facts + commenced_row)
+
+    // Of 26 hours, 3 were bad weather and 3 were slow. The deadline hasn't moved.
+    expect run_command("check v") == CommandResult {
+      stdout: "MT Nordic Star, voyage 12/26: USD 29,045.13 can be claimed before 2027-03-27 14:00+01:00\n",
+    }
+
+    port = each("Ras Tanura", "Rotterdam")
+    if port == "Rotterdam" {
+      change_file("v/facts.csv", commenced_row, "")
+    } else {
+      change_file("v/facts.csv", "loading completed", "discharge completed")
+    }
+
+    expect run_command(each("send v", "check v", "sheet v"), input: "y\n") == stopped(
+      2,
+      "v/facts.csv: {port}: the pumping warranty needs a row for \"discharge commenced\", with no \"to\" time",
+    )
+    expect mails() == []
+  })
+}
+
 fn outside_call(
   port: Str,
   cause: Str,
@@ -183,11 +212,16 @@ test "a delay that the terms name has to touch its call, and any other needn't" 
   (cause, treatment) = each(
     ("BAD-WEATHER", "is an agreed exception"),
     ("Storm", "counts as half time"),
+    ("Shore stoppage", "is excused under the pumping warranty"),
     ("bad wether", ""),
   )
   in_office(() => {
     if cause == "Storm" { add_terms(`"half_time": [{"cause": "storm"}]`) }
     write_file("v/facts.csv", "{example_facts}Rotterdam,{cause},{from},{to}\n")
+    if cause == "Shore stoppage" {
+      add_terms(`"pumping": {"hours": 24, "excused": ["shore stoppage"]}`)
+      change_file("v/facts.csv", "Rotterdam,hoses", "{commenced_row}Rotterdam,hoses")
+    }
 
     // The call begins at 22:00 whichever of these comes first.
     if each(false, true) {

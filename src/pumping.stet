@@ -6,6 +6,11 @@ pub data Warranty is Json { hours: Hours, excused: List<Name> = [] }
 
 data Period { from: Minute, to: Minute } where from < to
 
+// Whether the warranty applies at a call, which then has to say when discharge commenced.
+pub fn Terms.warrants_pumping_at(self, call: PortCall) -> Bool {
+  @pumping is not none and call.operation is :discharge
+}
+
 // Adds a call's pumping minutes to `pumped`, and returns those beyond the warranty as pauses.
 fn count_pumping(call: PortCall, terms: Terms, edit pumped: Size) -> List<Relief> {
   claim pumped == old pumped + pumped_at(call, terms)

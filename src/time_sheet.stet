@@ -14,7 +14,7 @@ const byte_order_mark = "\u{feff}"
 pub fn write(sailed: Voyage) -> Text {
   var sections: List<Text> = [heading(sailed)]
   for at, call in sailed.statement.calls {
-    has_warranty = sailed.terms.laytime.pumping is not none and call.operation is :discharge
+    has_warranty = sailed.terms.laytime.warrants_pumping_at(call)
     sections.push(
       facts_of(call, if has_warranty { sailed.tally.pumping_minutes[at] } else { none })
     )

@@ -45,6 +45,12 @@ pub fn load(folder: Path) -> Voyage fails Failure {
     every call in result.statement.calls { laytime.has_own_delays(call, result.terms.laytime) }
   }
 
+  claim if succeeds and result.terms.laytime.pumping is not none {
+    every call in result.statement.calls {
+      call.operation is :loading or call.discharge_commenced is not none
+    }
+  }
+
   terms_path: Path = "{folder}/charter.json"
   terms = json.decode_strict<Charter>(read_text(terms_path)) catch json.Error(e) {
     fail unusable("{terms_path.display()}: {e}")
@@ -67,6 +73,13 @@ pub fn load(folder: Path) -> Voyage fails Failure {
   }
 
   for call in statement.calls {
+    if terms.laytime.warrants_pumping_at(call) and call.discharge_commenced is none {
+      fail unusable(
+        "{facts_path.display()}: {call.port}: the pumping warranty needs a row for "
+          + "\"discharge commenced\", with no \"to\" time"
+      )
+    }
+
     (delay, treatment) = laytime.stray_delay(call, terms.laytime) else continue
     fail unusable(
       "{facts_path.display()}: {call.port}: \"{delay.cause}\" from {delay.from} "
