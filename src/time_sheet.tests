@@ -367,20 +367,60 @@ test "the warranted hours are shared by two ports, and other minutes count as us
     """
 }
 
+test "an excused delay begins no line of its own, and a tie goes to the earlier row" {
+  terms = `
+    {
+      "allowed_hours": 0,
+      "notice_hours": 0,
+      "exceptions": [],
+      "half_time": [{"cause": "storm"}, {"cause": "swell"}],
+      "pumping": {"hours": 1, "excused": ["shore stoppage", "pressure maintained"]}
+    }
+    `
+  statement = """
+    port,event,from,to
+    A,notice tendered,2026-12-05 00:00Z,
+    A,all fast,2026-12-05 00:00Z,
+    A,discharge commenced,2026-12-05 01:00Z,
+    A,pressure maintained,2026-12-05 03:00Z,2026-12-05 04:00Z
+    A,shore stoppage,2026-12-05 02:00Z,2026-12-05 03:00Z
+    A,shore stoppage,2026-12-05 05:00Z,2026-12-05 05:00Z
+    A,Swell,2026-12-05 06:00Z,2026-12-05 07:00Z
+    A,storm,2026-12-05 06:00Z,2026-12-05 08:00Z
+    A,discharge completed,2026-12-05 08:00Z,
+    A,hoses disconnected,2026-12-05 08:00Z,
+    """
+  sheet = sheet_under(terms, statement)
+  expect figure(sheet, "Pumping warranty")
+    == "0d 01h 00m, excused: shore stoppage, pressure maintained"
+  expect sheet.lines().filter_map(read_line).map(line => "{line.time} {line.counts_as}") == [
+    "0d 04h 00m demurrage",
+    "0d 02h 00m excepted: slow pumping",
+    "0d 01h 00m half demurrage: Swell",
+    "0d 01h 00m half demurrage: storm",
+  ]
+}
+
 test "the most laytime that can be written is still allowed" {
   terms = `{"allowed_hours": 92233720368547758.05, "notice_hours": 6, "exceptions": []}`
   expect figure(sheet_under(terms, example_facts), "Time on demurrage") == "0d 00h 00m (0 min)"
 }
 
 // A slow model of the rules, which decides each minute by itself and then joins them into lines.
-data Model { halves_left: Int, lines: List<Line> = [] }
+data Model { halves_left: Int, warranted: Int?, pumped: List<Int> = [], lines: List<Line> = [] }
 
 fn Model.add_call(edit self, visit: Visit, start: Int) {
   holdups = visit.holdups.sorted_by(holdup => holdup.from)
+  @pumped.push(0)
   begins = min(visit.notice + 6, visit.all_fast)
   for minute in begins..visit.end() + 2 {
     under_way = holdups.filter(holdup => holdup.from <= minute < holdup.from + holdup.minutes)
-    (counts_as, halves) = @decide(under_way.map(holdup => holdup.cause))
+    causes = under_way.map(holdup => holdup.cause)
+    is_pumping =
+      visit.commenced() <= minute < visit.end() and causes.all(cause => cause is :no_cargo)
+    is_slow = is_pumping and @warranted is some(minutes) and @pumped.sum() >= minutes
+    (counts_as, halves) = if is_slow { ("excepted: slow pumping", 0) } else { @decide(causes) }
+    if is_pumping { @pumped[@pumped.size - 1] += 1 }
     @halves_left -= halves
 
     is_edge = minute == begins or holdups.any(holdup => {
@@ -429,7 +469,8 @@ const model_terms = `
       {"cause": "SWELL", "also_in_laytime": true},
       {"cause": "storm"},
       {"cause": "bad-weather"}
-    ]
+    ],
+    "pumping": WARRANTY
   }
   `
 
@@ -437,15 +478,28 @@ test "the lines and the amount are those of a count of one minute at a time" (
   first: Visit,
   second: Visit,
   thirds: Small,
+  pumping_thirds: Small,
 ) {
-  var model = Model { halves_left: 2 * 3 * thirds }
+  // Few thirds are drawn, so that the warranty often runs out.
+  warranted: Int? = each(none, 3 * (pumping_thirds / 4))
+  var model = Model { halves_left: 2 * 3 * thirds, warranted }
   model.add_call(first, 0)
   model.add_call(second, 100)
 
+  warranty = match warranted {
+    some(minutes) => `{"excused": ["Shore Stoppage"], "hours": ` + hours_of(minutes) + "}"
+    none => "null"
+  }
+
   sheet = sheet_under(
-    model_terms.replace("ALLOWED", hours_of(3 * thirds)),
-    "port,event,from,to\n{first.rows("A", 0)}{second.rows("B", 100)}",
+    model_terms.replace("ALLOWED", hours_of(3 * thirds)).replace("WARRANTY", warranty),
+    "port,event,from,to\n{first.rows_with_commenced("A", 0)}{second.rows_with_commenced("B", 100)}",
   )
+  pumping_times =
+    sheet.lines().filter_map(line => Text((try line.strip_prefix("Pumping time")).trim()))
+  expect pumping_times
+    == if warranted is none { [] } else { model.pumped.map(minutes => format_minutes(minutes)) }
+
   lines = sheet.lines().filter_map(read_line)
   expect lines == model.lines
   expect figure(sheet, "Laytime used") == format_halves(2 * 3 * thirds - model.halves_left)

@@ -10,12 +10,26 @@ pub table Cause | text: Str {
   no_cargo      | "awaiting cargo"
   storm         | "storm"
   swell         | "swell"
+  stoppage      | "shore stoppage"
 }
 
 pub data Holdup { cause: Cause, from: Small, minutes: Small }
-pub data Visit { notice: Small, all_fast: Small, work: Small, holdups: List<Holdup> }
+
+pub data Visit {
+  notice: Small,
+  all_fast: Small,
+  work: Small,
+  holdups: List<Holdup>,
+  idle: Small = 0,
+}
 
 pub fn Visit.end(self) -> Int { max(@notice, @all_fast) + @work }
+
+pub fn Visit.commenced(self) -> Int { min(@all_fast + @idle, @end()) }
+
+pub fn Visit.rows_with_commenced(self, port: Str, start: Int) -> Text {
+  "{@rows(port, start)}{port},discharge commenced,{written(start + @commenced())},\n"
+}
 
 pub fn Visit.rows(self, port: Str, start: Int) -> Text {
   var rows = ""
