@@ -96,7 +96,9 @@ pub fn tally(statement: Facts, terms: Terms) -> Tally {
     invariant spans.sum(lines => demurrage_in(lines)) == max(used - allowed, 0)
 
     pumped_on_arrival = pumped
+    prove carried_from(calls[..at], terms) == Carried { used, pumped }
     spans.push(count_call(call, terms, edit used, edit pumped))
+    prove are_lines_for(spans[at], call, terms, carried_from(calls[..at], terms))
     pumping_minutes.push(pumped - pumped_on_arrival)
   }
 
@@ -208,6 +210,7 @@ fn count_call(call: PortCall, terms: Terms, edit used: Halves, edit pumped: Size
   var spans = List<Span>(), from = stay.from
   while from < stay.to {
     invariant used == used_until(call, terms, from, carried)
+    invariant used - old used <= 2 * (from - stay.from)
     invariant run_from_to(spans, stay.from, from)
     invariant every span in spans { is_marked_right(span, call, terms, carried) }
     invariant laytime_in(spans) == min(used, allowed) - min(old used, allowed)
@@ -216,7 +219,8 @@ fn count_call(call: PortCall, terms: Terms, edit used: Halves, edit pumped: Size
     span = next_span(stay, from, allowed - used)
 
     // This is why a whole span can be added at once.
-    proof span_counts_as_one(call, terms, from, span.to, carried)
+    proof span_counts_as_one(span, call, terms, span.to, carried)
+    prove is_marked_right(span, call, terms, carried)
     used += span.counted()
     from = span.to
     spans.push(span)

@@ -121,13 +121,27 @@ spec fn run_from_to(lines: [Span], from: Int, to: Int) -> Bool {
 spec fn is_marked_right(line: Span, call: PortCall, terms: Terms, carried: Carried) -> Bool {
   every minute in line.from..line.to {
     used = used_until(call, terms, minute, carried)
-    line.counting.is_right(
-      is_excepted(call, terms, minute, is_used_up(terms, used))
-        or is_slow(call, terms, minute, carried.pumped),
-      is_halved(call, terms, minute, is_used_up(terms, used)),
-      exact_halves(terms.allowed_hours) - used,
-    )
+    is_right_at(line.counting, call, terms, minute, used, carried.pumped)
   }
+}
+
+spec fn is_right_at(
+  counting: Counting,
+  call: PortCall,
+  terms: Terms,
+  minute: Int,
+  used: Int,
+  pumped_on_arrival: Int,
+) -> Bool {
+  opaque
+
+  is_on_demurrage = is_used_up(terms, used)
+  counting.is_right(
+    is_excepted(call, terms, minute, is_on_demurrage)
+      or is_slow(call, terms, minute, pumped_on_arrival),
+    is_halved(call, terms, minute, is_on_demurrage),
+    exact_halves(terms.allowed_hours) - used,
+  )
 }
 
 spec fn Counting.is_right(self, is_stopped: Bool, is_half: Bool, halves_left: Int) -> Bool {
@@ -245,23 +259,81 @@ spec fn Relief.is_for(self, delay: Delay, scope: Scope) -> Bool {
 
 // If no relief begins or ends in a span, each of its minutes counts as its first does, unless
 // laytime runs out in it.
-proof fn span_counts_as_one(call: PortCall, terms: Terms, from: Int, to: Int, carried: Carried) {
-  spec used = used_until(call, terms, from, carried)
-  spec each_minute = halves_for(call, terms, from, used, carried.pumped)
+proof fn span_counts_as_one(span: Span, call: PortCall, terms: Terms, to: Int, carried: Carried) {
+  spec used = used_until(call, terms, span.from, carried)
 
-  require start_of(call, terms) <= from <= to
-  require every minute in from..to {
-    halves_for(call, terms, minute, used, carried.pumped) == each_minute
+  require start_of(call, terms) <= span.from <= to <= span.to
+  require every minute in span.from..span.to {
+    span.counting.is_right(
+      is_excepted(call, terms, minute, is_used_up(terms, used))
+        or is_slow(call, terms, minute, carried.pumped),
+      is_halved(call, terms, minute, is_used_up(terms, used)),
+      exact_halves(terms.allowed_hours) - used,
+    )
   }
 
-  require is_used_up(terms, used)
-    or used + each_minute * (to - from) <= exact_halves(terms.allowed_hours)
+  require is_used_up(terms, used) or used + span.counted() <= exact_halves(terms.allowed_hours)
+
+  claim used_until(call, terms, to, carried)
+    == used + match span.counting {
+      :laytime | :demurrage => 2 * (to - span.from)
+      :excepted(_) => 0
+      else => to - span.from
+    }
+
+  claim if to == span.to { is_marked_right(span, call, terms, carried) }
+  claim every minute in span.from..to {
+    is_right_at(
+      span.counting,
+      call,
+      terms,
+      minute,
+      used_until(call, terms, minute, carried),
+      carried.pumped,
+    )
+  }
+
+  decreases to - span.from
+
+  if to > span.from {
+    span_counts_as_one(span, call, terms, to - 1, carried)
+    prove is_right_at(span.counting, call, terms, to - 1, used, carried.pumped)
+    prove is_right_at(
+      span.counting,
+      call,
+      terms,
+      to - 1,
+      used_until(call, terms, to - 1, carried),
+      carried.pumped,
+    )
+  }
+}
+
+spec fn is_within(periods: [Period], minute: Int) -> Bool {
+  any period in periods { period.from <= minute < period.to }
+}
+
+spec fn is_during(stops: [Delay], minute: Int) -> Bool {
+  any stop in stops { stop.from.minute <= minute < stop.to.minute }
+}
+
+spec fn are_apart(periods: [Period]) -> Bool {
+  every later in 0..periods.size {
+    every earlier in 0..later { periods[earlier].to < periods[later].from }
+  }
+}
+
+// A stretch in which the pumps run throughout, or not at all, can be added at once.
+proof fn pumps_evenly(call: PortCall, terms: Terms, from: Int, to: Int, is_running: Bool) {
+  require call.all_fast.minute <= from <= to
+  require every minute in from..to { is_pumping(call, terms, minute) == is_running }
 
   claim every minute in from..=to {
-    used_until(call, terms, minute, carried) == used + each_minute * (minute - from)
+    pumped_until(call, terms, minute)
+      == pumped_until(call, terms, from) + if is_running { minute - from } else { 0 }
   }
 
   decreases to - from
 
-  if to > from { span_counts_as_one(call, terms, from, to - 1, carried) }
+  if to > from { pumps_evenly(call, terms, from, to - 1, is_running) }
 }
