@@ -230,6 +230,37 @@ pub proof fn nothing_is_overcharged(counted: Tally, statement: Facts, terms: Ter
   }
 }
 
+// Whether these are `terms` with no half time and no pumping warranty.
+pub spec fn Terms.is_plain_form_of(self, terms: Terms) -> Bool {
+  @allowed_hours == terms.allowed_hours
+    and @notice_hours == terms.notice_hours
+    and @exceptions == terms.exceptions
+    and @half_time.is_empty()
+    and @pumping is none
+}
+
+// Half time and a pumping warranty never add to the time that's used, though they move the minute
+// at which laytime runs out, and with it which exceptions apply.
+pub proof fn relief_never_adds_time(calls: [PortCall], terms: Terms, plain: Terms) {
+  require plain.is_plain_form_of(terms)
+  claim used_in(calls, terms) <= used_in(calls, plain)
+  claim used_in(calls, plain) % 2 == 0
+  decreases calls.size
+
+  if calls.last() is some(last) {
+    earlier = calls[..calls.size - 1]
+    relief_never_adds_time(earlier, terms, plain)
+    stays_behind(
+      last,
+      terms,
+      plain,
+      last.hoses_disconnected.minute,
+      carried_from(earlier, terms),
+      carried_from(earlier, plain),
+    )
+  }
+}
+
 // The rest only helps to prove that the code gives that count.
 
 spec fn is_relieved(reliefs: [Relief], minute: Int, is_on_demurrage: Bool) -> Bool {
@@ -336,4 +367,29 @@ proof fn pumps_evenly(call: PortCall, terms: Terms, from: Int, to: Int, is_runni
   decreases to - from
 
   if to > from { pumps_evenly(call, terms, from, to - 1, is_running) }
+}
+
+// A count that's behind the plain one on arrival never overtakes it.
+proof fn stays_behind(
+  call: PortCall,
+  terms: Terms,
+  plain: Terms,
+  until: Int,
+  carried: Carried,
+  plain_carried: Carried,
+) {
+  require plain.is_plain_form_of(terms)
+  require carried.used <= plain_carried.used and plain_carried.used % 2 == 0
+  claim used_until(call, terms, until, carried) <= used_until(call, plain, until, plain_carried)
+  claim used_until(call, plain, until, plain_carried) % 2 == 0
+  decreases max(until - start_of(call, terms), 0)
+
+  if until > start_of(call, terms) {
+    stays_behind(call, terms, plain, until - 1, carried, plain_carried)
+    prove is_excepted(call, terms, until - 1, true) == is_excepted(call, plain, until - 1, true)
+    prove is_excepted(call, terms, until - 1, false) == is_excepted(call, plain, until - 1, false)
+    prove if is_excepted(call, plain, until - 1, true) {
+      is_excepted(call, plain, until - 1, false)
+    }
+  }
 }

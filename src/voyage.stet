@@ -25,6 +25,17 @@ pub type Voyage {
   // The deadline is the clause's days after discharge was completed.
   claim @deadline.minute == @statement.discharge_completed().minute + @terms.time_bar.days * 1440
 
+// A charterer is never billed more for having agreed half time or a pumping warranty.
+pub proof fn relief_never_raises_a_claim(sailed: Voyage, plain: Voyage) {
+  require plain.statement.calls == sailed.statement.calls
+  require plain.terms.demurrage_rate == sailed.terms.demurrage_rate
+  require plain.terms.laytime.is_plain_form_of(sailed.terms.laytime)
+  claim sailed.amount <= plain.amount
+
+  laytime.relief_never_adds_time(sailed.statement.calls, sailed.terms.laytime, plain.terms.laytime)
+  prove sailed.tally.demurrage() <= plain.tally.demurrage()
+}
+
 pub fn Voyage.new(take terms: Charter, take statement: Facts) -> Voyage fails Failure {
   claim if succeeds {
     result.terms == old terms and result.statement == old statement
