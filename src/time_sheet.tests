@@ -407,10 +407,19 @@ test "the most laytime that can be written is still allowed" {
 }
 
 // A slow model of the rules, which decides each minute by itself and then joins them into lines.
-data Model { halves_left: Int, warranted: Int?, pumped: List<Int> = [], lines: List<Line> = [] }
+data Model {
+  halves_left: Int,
+  has_half_time: Bool,
+  warranted: Int?,
+  pumped: List<Int> = [],
+  lines: List<Line> = [],
+}
 
 fn Model.add_call(edit self, visit: Visit, start: Int) {
-  holdups = visit.holdups.sorted_by(holdup => holdup.from)
+  // With no half time, storm and swell are delays that no term names.
+  holdups = visit.holdups
+    .filter(holdup => @has_half_time or not (holdup.cause is :storm | :swell))
+    .sorted_by(holdup => holdup.from)
   @pumped.push(0)
   begins = min(visit.notice + 6, visit.all_fast)
   for minute in begins..visit.end() + 2 {
@@ -442,6 +451,7 @@ fn Model.add_call(edit self, visit: Visit, start: Int) {
 fn Model.decide(self, causes: [Cause]) -> (Text, Int) {
   if @halves_left <= 0 {
     if causes.has(:shifting) { return ("excepted: shifting to berth", 0) }
+    if not @has_half_time { return ("demurrage", 2) }
     half =
       causes.first_where(cause => cause is :weather | :storm | :swell) else return ("demurrage", 2)
     return ("half demurrage: {half.text}", 1)
@@ -465,14 +475,13 @@ const model_terms = `
       {"cause": "Bad Weather"},
       {"cause": "shifting to berth", "also_on_demurrage": true}
     ],
-    "half_time": [
-      {"cause": "SWELL", "also_in_laytime": true},
-      {"cause": "storm"},
-      {"cause": "bad-weather"}
-    ],
+    "half_time": HALF_TIME,
     "pumping": WARRANTY
   }
   `
+
+const model_half_time =
+  `[{"cause": "SWELL", "also_in_laytime": true}, {"cause": "storm"}, {"cause": "bad-weather"}]`
 
 test "the lines and the amount are those of a count of one minute at a time" (
   first: Visit,
@@ -480,9 +489,11 @@ test "the lines and the amount are those of a count of one minute at a time" (
   thirds: Small,
   pumping_thirds: Small,
 ) {
-  // Few thirds are drawn, so that the warranty often runs out.
+  has_half_time = each(false, true)
+
+  // The warranty is kept short, so that it often runs out.
   warranted: Int? = each(none, 3 * (pumping_thirds / 4))
-  var model = Model { halves_left: 2 * 3 * thirds, warranted }
+  var model = Model { halves_left: 2 * 3 * thirds, has_half_time, warranted }
   model.add_call(first, 0)
   model.add_call(second, 100)
 
@@ -491,8 +502,12 @@ test "the lines and the amount are those of a count of one minute at a time" (
     none => "null"
   }
 
+  terms = model_terms
+    .replace("ALLOWED", hours_of(3 * thirds))
+    .replace("HALF_TIME", if has_half_time { model_half_time } else { "[]" })
+    .replace("WARRANTY", warranty)
   sheet = sheet_under(
-    model_terms.replace("ALLOWED", hours_of(3 * thirds)).replace("WARRANTY", warranty),
+    terms,
     "port,event,from,to\n{first.rows_with_commenced("A", 0)}{second.rows_with_commenced("B", 100)}",
   )
   pumping_times =

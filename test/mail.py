@@ -130,7 +130,7 @@ make_voyage("c1")
 send("c1", b"299 odd", 0, "sent")
 run(1, "send", "c1")
 
-# Far more than any office has: 20,000 earlier claims, 3,000 delays and 30 MB of scans.
+# Far more than any office has: 20,000 earlier claims, 6,000 delays and 30 MB of scans.
 book = json.loads(LEDGER.read_text())
 book["attempts"] += [{**book["attempts"][4], "voyage": f"old {number}"} for number in range(20_000)]
 LEDGER.write_text(json.dumps(book))
@@ -142,7 +142,19 @@ with open("large/facts.csv", "a") as facts:
         at = start + datetime.timedelta(minutes=minute)
         cause = "awaiting cargo" if minute % 3 else "bad weather"
         facts.write(f"Ras Tanura,{cause},{at},{at + datetime.timedelta(minutes=1)}\n")
-Path("large/documents/printed.txt").write_bytes(run(0, "sheet", "large"))
+    commenced = datetime.datetime.fromisoformat(next(row[2] for row in rows if row[:2] == ["Rotterdam", "all fast"]))
+    facts.write(f"Rotterdam,discharge commenced,{commenced},\n")
+    for count in range(3_000):
+        at = commenced + datetime.timedelta(minutes=count % 500 * 3)
+        cause = "swell" if count % 2 else "shore stoppage"
+        facts.write(f"Rotterdam,{cause},{at},{at + datetime.timedelta(minutes=1)}\n")
+charter = json.loads(Path("large/charter.json").read_text())
+charter["laytime"]["half_time"] = [{"cause": "swell", "also_in_laytime": True}]
+charter["laytime"]["pumping"] = {"hours": 12, "excused": ["shore stoppage"]}
+Path("large/charter.json").write_text(json.dumps(charter))
+sheet = run(0, "sheet", "large")
+assert b"excepted: slow pumping" in sheet and b"half laytime: swell" in sheet
+Path("large/documents/printed.txt").write_bytes(sheet)
 Path("large/documents/scans.pdf").write_bytes(os.urandom(30_000_000))
 send("large", b"250 taken", 0, "sent")
 assert len(run(0, "ledger").splitlines()) == 1 + 10 + 20_000 + 1
