@@ -72,8 +72,6 @@ pub fn Tally.demurrage(self) -> Halves {
 }
 
 pub fn tally(statement: Facts, terms: Terms) -> Tally {
-  spec allowed = exact_halves(terms.allowed_hours)
-
   claim result.is_count_of(statement, terms)
 
   // Nobody is charged for more time than the vessel spent in port.
@@ -84,21 +82,12 @@ pub fn tally(statement: Facts, terms: Terms) -> Tally {
   var used: Halves = 0, spans = List<List<Span>>()
   var pumped: Size = 0, pumping_minutes = List<Size>()
   for at, call in calls {
+    // These two totals are all that one port carries to the next.
     invariant used == used_in(calls[..at], terms) and spans.size == at
-    invariant every done in 0..at {
-      are_lines_for(spans[done], calls[done], terms, carried_from(calls[..done], terms))
-    }
-
     invariant pumped == pumped_in(calls[..at], terms) and pumping_minutes.size == at
-    invariant every done in 0..at { pumping_minutes[done] == pumped_at(calls[done], terms) }
-
-    invariant spans.sum(lines => laytime_in(lines)) == min(used, allowed)
-    invariant spans.sum(lines => demurrage_in(lines)) == max(used - allowed, 0)
 
     pumped_on_arrival = pumped
-    prove carried_from(calls[..at], terms) == Carried { used, pumped }
     spans.push(count_call(call, terms, edit used, edit pumped))
-    prove are_lines_for(spans[at], call, terms, carried_from(calls[..at], terms))
     pumping_minutes.push(pumped - pumped_on_arrival)
   }
 
@@ -177,7 +166,6 @@ fn reliefs_for(delays: [Delay], causes: [(Name, Scope)]) -> List<Relief> {
   var reliefs = List<Relief>()
   for at, delay in delays {
     for (cause, scope) in causes {
-      invariant every relief in reliefs { relief.comes_from(delays, causes) }
       invariant every done in delays[..at] { has_reliefs(reliefs, done, causes) }
 
       if not delay.has_cause(cause) { continue }
@@ -211,7 +199,6 @@ fn count_call(call: PortCall, terms: Terms, edit used: Halves, edit pumped: Size
   while from < stay.to {
     invariant used == used_until(call, terms, from, carried)
     invariant used - old used <= 2 * (from - stay.from)
-    invariant run_from_to(spans, stay.from, from)
     invariant every span in spans { is_marked_right(span, call, terms, carried) }
     invariant laytime_in(spans) == min(used, allowed) - min(old used, allowed)
     invariant demurrage_in(spans) == max(used, allowed) - max(old used, allowed)
@@ -220,7 +207,6 @@ fn count_call(call: PortCall, terms: Terms, edit used: Halves, edit pumped: Size
 
     // This is why a whole span can be added at once.
     proof span_counts_as_one(span, call, terms, span.to, carried)
-    prove is_marked_right(span, call, terms, carried)
     used += span.counted()
     from = span.to
     spans.push(span)
@@ -281,11 +267,7 @@ fn next_edge(reliefs: [Relief], from: Minute, end: Minute) -> Minute {
   }
 
   var to = end
-  for at, relief in reliefs {
-    invariant every done in reliefs[..at] {
-      not (from < done.from < to) and not (from < done.to < to)
-    }
-
+  for relief in reliefs {
     if from < relief.from < to { to = relief.from }
     if from < relief.to < to { to = relief.to }
   }

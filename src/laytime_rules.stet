@@ -217,15 +217,28 @@ pub proof fn nothing_is_overcharged(counted: Tally, statement: Facts, terms: Ter
 
   // No laytime runs during an excepted delay, and no demurrage during one that's excepted then too.
   claim every at, call in statement.calls {
-    every line in counted.spans[at] {
-      every minute in line.from..line.to {
-        match line.counting {
-          :laytime | :half_laytime(_) | :laytime_runs_out =>
-            not is_excepted(call, terms, minute, false)
-          :demurrage | :half_demurrage(_) => not is_excepted(call, terms, minute, true)
-          :excepted(_) => true
-        }
-      }
+    every line in counted.spans[at] { respects_exceptions(line, call, terms) }
+  }
+
+  // Without this step, the last claim is only proved by a long search.
+  prove every at, call in statement.calls {
+    every line in counted.spans[at] { respects_exceptions(line, call, terms) }
+  } by {
+    lines_respect_exceptions(
+      counted.spans[at],
+      call,
+      terms,
+      carried_from(statement.calls[..at], terms),
+    )
+  }
+}
+
+spec fn respects_exceptions(line: Span, call: PortCall, terms: Terms) -> Bool {
+  every minute in line.from..line.to {
+    match line.counting {
+      :laytime | :half_laytime(_) | :laytime_runs_out => not is_excepted(call, terms, minute, false)
+      :demurrage | :half_demurrage(_) => not is_excepted(call, terms, minute, true)
+      :excepted(_) => true
     }
   }
 }
@@ -329,15 +342,12 @@ proof fn span_counts_as_one(span: Span, call: PortCall, terms: Terms, to: Int, c
   if to > span.from {
     span_counts_as_one(span, call, terms, to - 1, carried)
     prove is_right_at(span.counting, call, terms, to - 1, used, carried.pumped)
-    prove is_right_at(
-      span.counting,
-      call,
-      terms,
-      to - 1,
-      used_until(call, terms, to - 1, carried),
-      carried.pumped,
-    )
   }
+}
+
+proof fn lines_respect_exceptions(lines: [Span], call: PortCall, terms: Terms, carried: Carried) {
+  require every line in lines { is_marked_right(line, call, terms, carried) }
+  claim every line in lines { respects_exceptions(line, call, terms) }
 }
 
 spec fn is_within(periods: [Period], minute: Int) -> Bool {
@@ -386,10 +396,5 @@ proof fn stays_behind(
 
   if until > start_of(call, terms) {
     stays_behind(call, terms, plain, until - 1, carried, plain_carried)
-    prove is_excepted(call, terms, until - 1, true) == is_excepted(call, plain, until - 1, true)
-    prove is_excepted(call, terms, until - 1, false) == is_excepted(call, plain, until - 1, false)
-    prove if is_excepted(call, plain, until - 1, true) {
-      is_excepted(call, plain, until - 1, false)
-    }
   }
 }

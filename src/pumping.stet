@@ -69,7 +69,6 @@ fn pumping_periods(call: PortCall, terms: Terms) -> List<Period> {
 
   for at, stop in stops {
     invariant from >= commenced.minute
-    invariant are_apart(periods)
     invariant every period in periods {
       commenced.minute <= period.from and period.to < from and period.to <= call.completed.minute
     }

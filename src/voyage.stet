@@ -33,7 +33,6 @@ pub proof fn relief_never_raises_a_claim(sailed: Voyage, plain: Voyage) {
   claim sailed.amount <= plain.amount
 
   laytime.relief_never_adds_time(sailed.statement.calls, sailed.terms.laytime, plain.terms.laytime)
-  prove sailed.tally.demurrage() <= plain.tally.demurrage()
 }
 
 pub fn Voyage.new(take terms: Charter, take statement: Facts) -> Voyage fails Failure {
