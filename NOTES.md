@@ -21,12 +21,11 @@
 - Laytime is running hours shared by all ports, with notice time and exceptions that stop the clock.
 - At each port, time runs from the end of the notice time or from all fast, whichever is first, until the hoses are disconnected.
 - The vessel is on demurrage from the minute that laytime is used up, so an ordinary exception that begins at that minute counts.
-- On demurrage, each minute of a delay with a half-time cause counts as half a minute. In laytime it counts in full, unless the cause has `also_in_laytime`. An exception wins wherever it applies, and overlapping delays count half, never a quarter. A cause that `half_time` lists twice is an error.
 - If only half a minute of laytime is left, a minute that would count in full counts just that half, and the vessel is on demurrage from the next minute.
-- A pumping minute lies between discharge commenced and discharge completed, outside every delay whose cause is excused, half time or an exception, whether or not that term applies just then. The warranted hours are shared by the discharge ports in order. Once they're used up, further pumping minutes count for nothing, and all other minutes count as usual.
-- `discharge commenced` is needed at each discharge port under a pumping warranty, and is otherwise only shown. It's an error if it's repeated, at a loading port, before all fast or after discharge completed.
-- A half-time or excused delay has to touch its call, as an excepted one does.
-- A new line of the time sheet begins where a delay with an excepted or half-time cause begins or ends, and otherwise only where "Counts as" changes. A line's Time is the time that passed, and the totals are counted time. Of overlapping delays that halve a line, it names the one that began first, or on a tie the earlier row.
+- A delay with an excepted or half-time cause is never slow pumping, even after the warranted hours. So under a warranty, adding such a cause can raise the claim.
+- Without a pumping warranty, `discharge commenced` is only shown. It's still an error if it's repeated, at a loading port, before all fast or after discharge completed.
+- A port's `Pumping time` includes its slow minutes. `excused` may list a cause twice.
+- A new line of the time sheet begins where a delay with an excepted or half-time cause begins or ends, and otherwise only where "Counts as" changes. Of overlapping delays that halve a line, it names the one that began first, or on a tie the earlier row.
 - Delays may overlap, and the part of one that's outside its port's running time is ignored.
 - Port calls can't overlap, and the last has to be a discharge. A second call at a port needs its own name, such as "Rotterdam 2".
 - The deadline is an instant: the completion of discharge plus the clause's days, each of 24 hours. So with discharge completed at 14:00 and 90 days allowed, a claim goes at 13:59 on day 90 and is refused from 14:00.
