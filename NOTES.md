@@ -1,7 +1,7 @@
 # Notes
 
 ## Open questions
-- Should a `discharge commenced` row with a `to` time be an error, as it is for the other milestones? Such a row used to be a delay, and a voyage that has one has to keep its sheet, so it's still a delay. It doesn't stand for the milestone under a pumping warranty.
+- Should a row with no `to` time be listed as a moment even if the laytime terms name its event as a cause, as with "bad weather"? It's still an error. It's most likely a delay whose end was left out, and listing it would charge excepted time, against rule 4. Half-time and excused causes would be miscounted too, so they're treated alike.
 
 ## Rules that must always hold
 1. No claim goes out without every document that the time-bar clause names.
@@ -14,6 +14,8 @@
 8. Starting a ledger never replaces or changes one that's there, even while others are working in that folder.
 9. Half time and a pumping warranty never make a claim larger than it would be with neither.
 10. A voyage with no half time, no pumping warranty and no `discharge commenced` milestone gets exactly the sheet that it got before the tool knew of them.
+11. Listing a moment never changes the amount or the deadline.
+12. A voyage with no moments gets exactly the sheet that it got before the tool knew of them.
 
 ## Other rules
 - Names of ports, causes, documents, vessels and voyages are compared without case, spaces or punctuation, except that two numbers stay apart: 1/23 isn't 12/3. A number counts in any script, so ２ is 2 and Ⅱ is II. Likewise Ａ is A, and the Turkish ı and İ are i. Accents count, and so do the vowel and tone signs of scripts such as Hindi and Thai. Optional marks, such as Arabic vowels, don't.
@@ -24,13 +26,16 @@
 - If only half a minute of laytime is left, a minute that would count in full counts just that half, and the vessel is on demurrage from the next minute.
 - A delay with an excepted or half-time cause is never slow pumping, even after the warranted hours. So under a warranty, adding such a cause can raise the claim.
 - Without a pumping warranty, `discharge commenced` is only shown. It's still an error if it's repeated, at a loading port, before all fast or after discharge completed.
+- A `discharge commenced` row with a `to` time is a delay. It doesn't stand for the milestone under a pumping warranty.
+- A moment's time isn't checked, so it may lie in another port's call, or in the future. Two rows that are alike are both listed.
+- A port is spelled as in its first row that isn't a moment.
 - A port's `Pumping time` includes its slow minutes. `excused` may list a cause twice.
 - A new line of the time sheet begins where a delay with an excepted or half-time cause begins or ends, and otherwise only where "Counts as" changes. Of overlapping delays that halve a line, it names the one that began first, or on a tie the earlier row.
 - Delays may overlap, and the part of one that's outside its port's running time is ignored.
 - Port calls can't overlap, and the last has to be a discharge. A second call at a port needs its own name, such as "Rotterdam 2".
 - The deadline is an instant: the completion of discharge plus the clause's days, each of 24 hours. So with discharge completed at 14:00 and 90 days allowed, a claim goes at 13:59 on day 90 and is refused from 14:00.
 - With several discharge ports, the deadline is counted from the last.
-- A claim is refused if it comes to less than a cent, or if its statement of facts ends in the future.
+- A claim is refused if it comes to less than a cent, or if the hoses are disconnected in the future.
 - An unknown field in charter.json is an error, so that a misspelled term isn't ignored.
 - A document that's needed from each port needs a name for each in the clause. A name that's listed twice is an error in charter.json. "Log" and "log.pdf" are two names, though one file meets both.
 - An empty file doesn't meet the time-bar clause, and nor does the time sheet that the tool makes.
