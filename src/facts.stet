@@ -8,6 +8,9 @@ pub type Operation = loading | discharge
 // A period in which something held the vessel up. The charter says whether it counts.
 pub data Delay { cause: Name, from: Stamp, to: Stamp } where from.minute <= to.minute
 
+// A moment that's no milestone, such as "pilot on board". It's only listed.
+pub data Event { name: Name, at: Stamp }
+
 pub data PortCall {
   port: Name,
   operation: Operation,
@@ -17,6 +20,7 @@ pub data PortCall {
   completed: Stamp,
   hoses_disconnected: Stamp,
   delays: List<Delay>,
+  events: List<Event>,
 }
   where notice_tendered.minute <= completed.minute,
     all_fast.minute <= completed.minute <= hoses_disconnected.minute,
@@ -49,7 +53,7 @@ table Milestone       | label: Str {
   hoses_disconnected  | "hoses disconnected"
 }
 
-// A row with no `to` is a milestone, and any other is a delay.
+// A row with no `to` is a milestone or an event, and any other is a delay.
 data Row is csv.Csv { port: Name, event: Name, from: Stamp, to: Stamp? }
 
 fn Row.milestone(self) -> Milestone? {
@@ -133,6 +137,9 @@ pub fn Delay.has_cause(self, cause: Name) -> Bool {
   names.key(@cause) == names.key(cause)
 }
 
+// The delay that this would be if its row had the same time for `to`.
+pub fn Event.as_delay(self) -> Delay { Delay { cause: @name, from: @at, to: @at } }
+
 pub fn PortCall.arrival(self) -> Int { min(@notice_tendered.minute, @all_fast.minute) }
 
 // Puts together the rows of one port.
@@ -147,7 +154,7 @@ fn port_call(rows: [Row]) -> PortCall fails Invalid {
   claim if succeeds { result.is_backed_by(rows) }
 
   port = rows[0].port
-  var times = Map<Milestone, Stamp>(), delays = List<Delay>()
+  var times = Map<Milestone, Stamp>(), delays = List<Delay>(), events = List<Event>()
   for at, row in rows {
     invariant every done in rows[..at] {
       match done.milestone() {
@@ -167,8 +174,7 @@ fn port_call(rows: [Row]) -> PortCall fails Invalid {
         times[known] = row.from
       }
       (some(known), some(_)) => fail invalid(port, "\"{known.label}\" can't have a \"to\" time")
-      (none, none) =>
-        fail invalid(port, "\"{row.event}\" is no milestone, so it needs a \"to\" time")
+      (none, none) => events.push(Event { name: row.event, at: row.from })
       (none, some(to)) => {
         if to.minute < row.from.minute {
           fail invalid(port, "\"{row.event}\" ends before it begins")
@@ -212,6 +218,7 @@ fn port_call(rows: [Row]) -> PortCall fails Invalid {
   }
 
   delays.sort_by(delay => delay.from.minute)
+  events.sort_by(event => event.at.minute)
   PortCall {
     port,
     operation,
@@ -221,6 +228,7 @@ fn port_call(rows: [Row]) -> PortCall fails Invalid {
     completed,
     hoses_disconnected,
     delays,
+    events,
   }
 }
 

@@ -39,8 +39,6 @@ test "facts that are incomplete are refused" {
     == `Rotterdam: it needs either "loading completed" or "discharge completed"`
   expect problem_with("discharge completed", "loading completed")
     == "Rotterdam: the last call isn't a discharge"
-  expect problem_with(",2026-12-03 02:00+03:00", ",")
-    == `Ras Tanura: "bad weather" is no milestone, so it needs a "to" time`
   expect problem_with("06:00+03:00", "06:00").contains("with its UTC offset")
 }
 
@@ -87,6 +85,20 @@ test "discharge commenced with a to time is a delay, as it was before it became 
   call = parse(example + row).calls[1]
   expect call.discharge_commenced is none
   expect call.delays.any(delay => delay.cause == "discharge commenced")
+}
+
+test "moments don't stand in for milestones" {
+  moment = "Europoort,pilot on board,2026-12-26 08:40+01:00,\n"
+  expect problem(each(example, "port,event,from,to\n") + moment)
+    == `Europoort: it needs either "loading completed" or "discharge completed"`
+  expect problem_with("Rotterdam,hoses disconnected", "Rotterdam,hoses disconected")
+    == `Rotterdam: "hoses disconnected" is missing`
+  expect problem(
+    example + """
+      Rotterdam,anchored,2026-12-24 21:30+01:00,
+      Rotterdam,All Fast,2026-12-26 13:00+01:00,
+      """
+  ) == `Rotterdam: "all fast" is there twice`
 }
 
 test "a call may begin at the minute that the last one ends, but no sooner" {

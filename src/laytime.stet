@@ -2,7 +2,7 @@
 part laytime_rules, pumping
 
 import json { Json }
-import ./facts { Delay, Facts, PortCall }
+import ./facts { Delay, Event, Facts, PortCall }
 import ./names { Name }
 import ./stamp { Halves, Minute }
 
@@ -121,6 +121,16 @@ pub fn stray_delay(call: PortCall, terms: Terms) -> (Delay, Treatment)? {
     if delay.to.minute < call.arrival() or delay.from.minute > call.hoses_disconnected.minute {
       if terms.treatment(delay) is some(treatment) { return (delay, treatment) }
     }
+  }
+
+  none
+}
+
+// Finds an event that the terms name as a cause. It's probably a delay whose end was left out, and
+// if it were only listed, the time that it should have covered would be miscounted.
+pub fn unended_delay(call: PortCall, terms: Terms) -> (Event, Treatment)? {
+  for event in call.events {
+    if terms.treatment(event.as_delay()) is some(treatment) { return (event, treatment) }
   }
 
   none

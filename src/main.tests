@@ -238,6 +238,41 @@ test "a delay that the terms name has to touch its call, and any other needn't" 
   })
 }
 
+test "an exception whose end was left out isn't taken for a moment, and charged" with scenarios {
+  in_office(() => {
+    change_file("v/facts.csv", ",2026-12-03 02:00+03:00", ",")
+    expect run_command(each("sheet v", "check v", "send v"), input: "y\n") == stopped(
+      2,
+      `v/facts.csv: Ras Tanura: "bad weather" from 2026-12-02 20:00+03:00 `
+        + `is an agreed exception, so it needs a "to" time`,
+    )
+    expect mails() == []
+  })
+}
+
+test "a half-time or excused cause needs its end, but only under those terms" with scenarios {
+  (cause, treatment) = each(
+    ("STORM", "counts as half time"),
+    ("shore-stoppage", "is excused under the pumping warranty"),
+  )
+  at = "2026-12-26 13:00+01:00"
+  in_office(() => {
+    write_file(
+      "v/facts.csv",
+      "{example_facts}Rotterdam,discharge commenced,{at},\nRotterdam,{cause},{at},\n",
+    )
+    expect run_command("sheet v").stdout.contains("\nEvent: {cause} ")
+
+    add_terms(
+      `"half_time": [{"cause": "storm"}], "pumping": {"hours": 24, "excused": ["shore stoppage"]}`
+    )
+    expect run_command("sheet v") == stopped(
+      2,
+      "v/facts.csv: Rotterdam: \"{cause}\" from {at} {treatment}, so it needs a \"to\" time",
+    )
+  })
+}
+
 test "exceptions that only touch their call are listed, and stop no time" with scenarios {
   facts = """
     port,event,from,to

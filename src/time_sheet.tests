@@ -406,6 +406,49 @@ test "the most laytime that can be written is still allowed" {
   expect figure(sheet_under(terms, example_facts), "Time on demurrage") == "0d 00h 00m (0 min)"
 }
 
+test "moments are listed as written, by time and then by row, and may be repeated" {
+  terms = `{"allowed_hours": 24, "notice_hours": 6, "exceptions": []}`
+  statement = """
+    port,event,from,to
+    Rotterdam,Pilot on board,2026-12-12 23:30+01:00,
+    Rotterdam,notice tendered,2026-12-10 06:00+01:00,
+    Rotterdam,all fast,2026-12-11 08:00+01:00,
+    Rotterdam,discharge completed,2026-12-12 20:00+01:00,
+    Rotterdam,hoses disconnected,2026-12-12 21:00+01:00,
+    Rotterdam,tanks inspected,2026-12-11 09:00+01:00,
+    Rotterdam,hoses connected,2026-12-11 09:00+01:00,
+    ROTTERDAM,free pratique granted by the port,2026-12-11 08:15+00:00,
+    Rotterdam,pilot on board,2026-12-11 06:30+01:00,
+    Rotterdam,end of sea passage,2026-12-09 23:00+01:00,
+    """
+  expect sheet_under(terms, statement) == """
+    Exceptions           none
+
+    ROTTERDAM (discharge)
+    Notice tendered                           2026-12-10 06:00+01:00
+    All fast                                  2026-12-11 08:00+01:00
+    Discharge completed                       2026-12-12 20:00+01:00
+    Hoses disconnected                        2026-12-12 21:00+01:00
+    Event: end of sea passage                 2026-12-09 23:00+01:00
+    Event: pilot on board                     2026-12-11 06:30+01:00
+    Event: tanks inspected                    2026-12-11 09:00+01:00
+    Event: hoses connected                    2026-12-11 09:00+01:00
+    Event: free pratique granted by the port  2026-12-11 08:15+00:00
+    Event: Pilot on board                     2026-12-12 23:30+01:00
+
+    From                    To                            Time  Counts as
+    2026-12-10 12:00+01:00  2026-12-11 12:00+01:00  1d 00h 00m  laytime
+    2026-12-11 12:00+01:00  2026-12-12 21:00+01:00  1d 09h 00m  demurrage
+
+    Laytime used       2d 09h 00m
+    Laytime allowed    1d 00h 00m
+    Time on demurrage  1d 09h 00m (1980 min)
+    Demurrage rate     USD 25,000.00 per day
+    Demurrage due      USD 34,375.00
+
+    """
+}
+
 // A slow model of the rules, which decides each minute by itself and then joins them into lines.
 data Model {
   halves_left: Int,

@@ -90,6 +90,13 @@ pub fn load(folder: Path) -> Voyage fails Failure {
       )
     }
 
+    if laytime.unended_delay(call, terms.laytime) is some((event, treatment)) {
+      fail unusable(
+        "{facts_path.display()}: {call.port}: \"{event.name}\" from {event.at} "
+          + "{treatment.description}, so it needs a \"to\" time"
+      )
+    }
+
     (delay, treatment) = laytime.stray_delay(call, terms.laytime) else continue
     fail unusable(
       "{facts_path.display()}: {call.port}: \"{delay.cause}\" from {delay.from} "
