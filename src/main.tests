@@ -89,6 +89,50 @@ test "sheet prints the time sheet" with scenarios {
   })
 }
 
+test "moments are listed after each port's delays, and change nothing else" with scenarios {
+  moments = """
+    Ras Tanura,pilot on board,2026-12-02 07:45+03:00,
+    Ras Tanura,sailed,2026-12-03 22:00+03:00,
+    Rotterdam,anchored,2026-12-24 21:30+01:00,
+    Rotterdam,pilot on board,2026-12-26 08:40+01:00,
+    """
+  sheet = example_sheet
+    .replace(
+      "02:00+03:00\n",
+      """
+        02:00+03:00
+        Event: pilot on board     2026-12-02 07:45+03:00
+        Event: sailed             2026-12-03 22:00+03:00
+
+        """,
+    )
+    .replace(
+      "04:00+01:00\n",
+      """
+        04:00+01:00
+        Event: anchored           2026-12-24 21:30+01:00
+        Event: pilot on board     2026-12-26 08:40+01:00
+
+        """,
+    )
+  in_office(() => {
+    write_file("v/facts.csv", example_facts + moments)
+    expect run_command("sheet v") == CommandResult { stdout: sheet }
+  })
+}
+
+test "a moment in the future neither holds a claim up nor moves its deadline" with scenarios {
+  in_office(() => {
+    checked = run_command("check v")
+    write_file("v/facts.csv", "{example_facts}Rotterdam,sailed,2027-12-27 18:00+01:00,\n")
+    expect checked.exit_code == 0 and run_command("check v") == checked
+
+    set_clock(moment(deadline))
+    expect send()
+      == stopped(1, "refused: the claim has been time-barred since 2027-03-27 14:00+01:00")
+  })
+}
+
 test "a voyage folder that's wrong is reported by file" with scenarios {
   in_office(() => {
     change_file("v/facts.csv", "Rotterdam,all fast", "Ras Tanura,all fast")

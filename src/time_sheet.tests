@@ -449,6 +449,145 @@ test "moments are listed as written, by time and then by row, and may be repeate
     """
 }
 
+test "a moment begins no line, in half time or in slow pumping" {
+  terms = `
+    {
+      "allowed_hours": 24,
+      "notice_hours": 6,
+      "exceptions": [],
+      "half_time": [{"cause": "storm"}],
+      "pumping": {"hours": 24}
+    }
+    `
+  statement = """
+    port,event,from,to
+    Rotterdam,notice tendered,2026-12-10 06:00+01:00,
+    Rotterdam,all fast,2026-12-11 08:00+01:00,
+    Rotterdam,discharge completed,2026-12-12 20:00+01:00,
+    Rotterdam,hoses disconnected,2026-12-12 21:00+01:00,
+    Rotterdam,discharge commenced,2026-12-11 10:00+01:00,
+    Rotterdam,storm,2026-12-12 02:00+01:00,2026-12-12 02:45+01:00
+    Rotterdam,second pump started,2026-12-11 14:00+01:00,
+    Rotterdam,stripping begun,2026-12-12 16:00+01:00,
+    Rotterdam,gangway lifted,2026-12-12 02:20+01:00,
+    """
+  expect sheet_under(terms, statement) == """
+    Exceptions           none
+    Half time            storm
+    Pumping warranty     1d 00h 00m
+
+    ROTTERDAM (discharge)
+    Notice tendered             2026-12-10 06:00+01:00
+    All fast                    2026-12-11 08:00+01:00
+    Discharge commenced         2026-12-11 10:00+01:00
+    Discharge completed         2026-12-12 20:00+01:00
+    Hoses disconnected          2026-12-12 21:00+01:00
+    Pumping time                1d 09h 15m
+    Delay: storm                2026-12-12 02:00+01:00 to 2026-12-12 02:45+01:00
+    Event: second pump started  2026-12-11 14:00+01:00
+    Event: gangway lifted       2026-12-12 02:20+01:00
+    Event: stripping begun      2026-12-12 16:00+01:00
+
+    From                    To                            Time  Counts as
+    2026-12-10 12:00+01:00  2026-12-11 12:00+01:00  1d 00h 00m  laytime
+    2026-12-11 12:00+01:00  2026-12-12 02:00+01:00  0d 14h 00m  demurrage
+    2026-12-12 02:00+01:00  2026-12-12 02:45+01:00  0d 00h 45m  half demurrage: storm
+    2026-12-12 02:45+01:00  2026-12-12 10:45+01:00  0d 08h 00m  demurrage
+    2026-12-12 10:45+01:00  2026-12-12 20:00+01:00  0d 09h 15m  excepted: slow pumping
+    2026-12-12 20:00+01:00  2026-12-12 21:00+01:00  0d 01h 00m  demurrage
+
+    Laytime used       1d 23h 22.5m
+    Laytime allowed    1d 00h 00m
+    Time on demurrage  0d 23h 22.5m (1402.5 min)
+    Demurrage rate     USD 25,000.00 per day
+    Demurrage due      USD 24,348.95
+
+    """
+}
+
+test "a moment doesn't make its call longer, so it may lie in another" {
+  terms = `{"allowed_hours": 24, "notice_hours": 6, "exceptions": []}`
+  statement = """
+    port,event,from,to
+    Rotterdam,notice tendered,2026-12-10 06:00+01:00,
+    Rotterdam,all fast,2026-12-11 08:00+01:00,
+    Rotterdam,discharge completed,2026-12-12 20:00+01:00,
+    Rotterdam,hoses disconnected,2026-12-12 21:00+01:00,
+    Rotterdam,sailed,2026-12-13 03:00+01:00,
+    Antwerp,pilot ordered,2026-12-12 18:00+01:00,
+    Antwerp,notice tendered,2026-12-13 02:00+01:00,
+    Antwerp,all fast,2026-12-13 14:00+01:00,
+    Antwerp,discharge completed,2026-12-14 02:00+01:00,
+    Antwerp,hoses disconnected,2026-12-14 02:30+01:00,
+    """
+  expect sheet_under(terms, statement) == """
+    Exceptions           none
+
+    ROTTERDAM (discharge)
+    Notice tendered      2026-12-10 06:00+01:00
+    All fast             2026-12-11 08:00+01:00
+    Discharge completed  2026-12-12 20:00+01:00
+    Hoses disconnected   2026-12-12 21:00+01:00
+    Event: sailed        2026-12-13 03:00+01:00
+
+    From                    To                            Time  Counts as
+    2026-12-10 12:00+01:00  2026-12-11 12:00+01:00  1d 00h 00m  laytime
+    2026-12-11 12:00+01:00  2026-12-12 21:00+01:00  1d 09h 00m  demurrage
+
+    ANTWERP (discharge)
+    Notice tendered       2026-12-13 02:00+01:00
+    All fast              2026-12-13 14:00+01:00
+    Discharge completed   2026-12-14 02:00+01:00
+    Hoses disconnected    2026-12-14 02:30+01:00
+    Event: pilot ordered  2026-12-12 18:00+01:00
+
+    From                    To                            Time  Counts as
+    2026-12-13 08:00+01:00  2026-12-14 02:30+01:00  0d 18h 30m  demurrage
+
+    Laytime used       3d 03h 30m
+    Laytime allowed    1d 00h 00m
+    Time on demurrage  2d 03h 30m (3090 min)
+    Demurrage rate     USD 25,000.00 per day
+    Demurrage due      USD 53,645.83
+
+    """
+}
+
+test "discharge commenced with a to time is listed as a delay, before the moments" {
+  terms = `{"allowed_hours": 24, "notice_hours": 6, "exceptions": []}`
+  statement = """
+    port,event,from,to
+    Rotterdam,notice tendered,2026-12-10 06:00+01:00,
+    Rotterdam,all fast,2026-12-11 08:00+01:00,
+    Rotterdam,discharge completed,2026-12-12 20:00+01:00,
+    Rotterdam,hoses disconnected,2026-12-12 21:00+01:00,
+    Rotterdam,discharge commenced,2026-12-11 10:00+01:00,2026-12-11 10:30+01:00
+    Rotterdam,hoses connected,2026-12-11 09:00+01:00,
+    """
+  expect sheet_under(terms, statement) == """
+    Exceptions           none
+
+    ROTTERDAM (discharge)
+    Notice tendered             2026-12-10 06:00+01:00
+    All fast                    2026-12-11 08:00+01:00
+    Discharge completed         2026-12-12 20:00+01:00
+    Hoses disconnected          2026-12-12 21:00+01:00
+    Delay: discharge commenced  2026-12-11 10:00+01:00 to 2026-12-11 10:30+01:00
+    Event: hoses connected      2026-12-11 09:00+01:00
+
+    From                    To                            Time  Counts as
+    2026-12-10 12:00+01:00  2026-12-11 12:00+01:00  1d 00h 00m  laytime
+    2026-12-11 12:00+01:00  2026-12-12 21:00+01:00  1d 09h 00m  demurrage
+
+    Laytime used       2d 09h 00m
+    Laytime allowed    1d 00h 00m
+    Time on demurrage  1d 09h 00m (1980 min)
+    Demurrage rate     USD 25,000.00 per day
+    Demurrage due      USD 34,375.00
+
+    """
+}
+
 // A slow model of the rules, which decides each minute by itself and then joins them into lines.
 data Model {
   halves_left: Int,
