@@ -65,6 +65,8 @@ fn Row.milestone(self) -> Milestone? {
   milestone
 }
 
+fn Row.is_moment(self) -> Bool { @to is none and @milestone() is none }
+
 fn Row.is_at(self, port: Str) -> Bool { names.key(@port) == names.key(port) }
 
 pub fn parse(text: Str) -> Facts fails Invalid {
@@ -82,8 +84,12 @@ pub fn parse(text: Str) -> Facts fails Invalid {
 fn gather(rows: [Row]) -> Facts fails Invalid {
   claim if succeeds { result.agrees_with(rows) }
 
+  // A port's first row gives its spelling, and orders calls that begin together. Moments go last,
+  // so that they decide neither.
+  ordered = rows.filter(row => not row.is_moment()) + rows.filter(row => row.is_moment())
+
   var calls = List<PortCall>()
-  by_port = rows.group_by(row => names.key(row.port))
+  by_port = ordered.group_by(row => names.key(row.port))
   for port_key, port_rows in by_port {
     invariant every row in rows {
       _rest.has(names.key(row.port))

@@ -101,6 +101,21 @@ test "moments don't stand in for milestones" {
   ) == `Rotterdam: "all fast" is there twice`
 }
 
+test "a moment doesn't decide which of two calls that begin together is the last" {
+  rows = """
+    A,notice tendered,2026-12-05 00:00Z,
+    A,all fast,2026-12-05 00:00Z,
+    A,loading completed,2026-12-05 00:00Z,
+    A,hoses disconnected,2026-12-05 00:00Z,
+    B,notice tendered,2026-12-05 00:00Z,
+    B,all fast,2026-12-05 01:00Z,
+    B,discharge completed,2026-12-05 08:00Z,
+    B,hoses disconnected,2026-12-05 08:00Z,
+    """
+  moment = each("", "B,anchored,2026-12-04 23:00Z,\n")
+  expect parse("port,event,from,to\n{moment}{rows}").calls.map(call => call.port) == ["A", "B"]
+}
+
 test "a call may begin at the minute that the last one ends, but no sooner" {
   expect problem_with("12-03 19:15+03:00", "12-24 22:00+01:00") == "no problem"
   expect problem_with("12-03 19:15+03:00", "12-24 22:01+01:00")

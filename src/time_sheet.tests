@@ -711,3 +711,47 @@ test "the lines and the amount are those of a count of one minute at a time" (
   expect figure(sheet, "Demurrage due")
     == "USD {(cents / 100).with_commas()}.{(cents % 100).zero_pad(2)}"
 }
+
+// A moment, and the row of the statement that it's typed before.
+data Remark { is_at_first_port: Bool, minute: u8, before_row: Small }
+
+test "moments add their own rows to a sheet, and change nothing else" (
+  first: Visit,
+  second: Visit,
+  thirds: Small,
+  remarks: List<Remark>,
+) {
+  plain = "{first.rows_with_commenced("A", 0)}{second.rows_with_commenced("B", 100)}"
+  var rows = plain.lines().map(row => Text(row))
+  for number, remark in remarks {
+    port = if remark.is_at_first_port { "(a)" } else { "(b)" }
+    at = Stamp { minute: Int(remark.minute) / 10 * 10 - 30, offset: number % 5 * 60 }
+    rows.insert(remark.before_row % (rows.size + 1), "{port},moment {number},{at},")
+  }
+
+  terms = model_terms
+    .replace("ALLOWED", hours_of(3 * thirds))
+    .replace("HALF_TIME", model_half_time)
+    .replace("WARRANTY", `{"hours": 0.2}`)
+  lines = sheet_under(terms, "port,event,from,to\n{rows.join("\n")}").lines().map(squeezed)
+  expect lines.filter(line => not line.starts_with("Event: "))
+    == sheet_under(terms, "port,event,from,to\n{plain}").lines().map(squeezed)
+
+  second_begins = lines.find("B (discharge)") else panic("it's on the sheet")
+  for (port, section) in [("(a)", lines[..second_begins]), ("(b)", lines[second_begins..])] {
+    var expected = List<Text>()
+    for minute in -30..=220 by 10 {
+      for row in rows {
+        [row_port, name, at, _] = row.split(',').list() else panic("a row has four cells")
+        if row_port == port and Stamp.read(at)?.minute == minute {
+          expected.push("Event: {name} {at}")
+        }
+      }
+    }
+
+    expect section.filter(line => line.starts_with("Event: ")) == expected
+  }
+}
+
+// A long name widens its column.
+fn squeezed(line: Str) -> Text { line.words().list().join(" ") }
