@@ -87,6 +87,8 @@ fn gather(rows: [Row]) -> Facts fails Invalid {
   // A port's first row gives its spelling, and orders calls that begin together. Moments go last,
   // so that they decide neither.
   ordered = rows.filter(row => not row.is_moment()) + rows.filter(row => row.is_moment())
+  prove every row in ordered { rows.has(row) }
+  prove every row in rows { ordered.has(row) }
 
   var calls = List<PortCall>()
   by_port = ordered.group_by(row => names.key(row.port))
@@ -104,7 +106,7 @@ fn gather(rows: [Row]) -> Facts fails Invalid {
     }
 
     call = port_call(port_rows)
-    prove call.is_backed_by(rows)
+    proof more_rows_still_back(call, port_rows, rows)
     calls.push(call)
   }
 
@@ -165,6 +167,7 @@ fn port_call(rows: [Row]) -> PortCall fails Invalid {
     invariant every done in rows[..at] {
       match done.milestone() {
         some(known) => times.get(known) == done.from
+        none if done.to is none => any event in events { done.is_event(event) }
         none => any delay in delays { done.is_delay(delay) }
       }
     }
@@ -172,6 +175,10 @@ fn port_call(rows: [Row]) -> PortCall fails Invalid {
     invariant every known, time in times { has_milestone(rows, port, known, time) }
     invariant every delay in delays {
       any other in rows { other.is_at(port) and other.is_delay(delay) }
+    }
+
+    invariant every event in events {
+      any other in rows { other.is_at(port) and other.is_event(event) }
     }
 
     match (row.milestone(), row.to) {
@@ -244,7 +251,7 @@ fn time_of(times: Map<Milestone, Stamp>, milestone: Milestone, port: Str) -> Sta
 
 fn invalid(port: Str, problem: Str) -> Invalid { Invalid { message: "{port}: {problem}" } }
 
-// No row is lost, and no time or delay is made up or taken from another port.
+// No row is lost, and no time, delay or event is made up or taken from another port.
 spec fn Facts.agrees_with(self, rows: [Row]) -> Bool {
   (every row in rows {
     any call in @calls { row.is_at(call.port) and call.records(row) }
@@ -259,6 +266,7 @@ spec fn PortCall.records(self, row: Row) -> Bool {
     some(:discharge_commenced) => @discharge_commenced == row.from
     some(:discharge_completed) => @operation is :discharge and @completed == row.from
     some(:hoses_disconnected) => @hoses_disconnected == row.from
+    none if row.to is none => any event in @events { row.is_event(event) }
     none => any delay in @delays { row.is_delay(delay) }
   }
 }
@@ -280,6 +288,14 @@ spec fn PortCall.is_backed_by(self, rows: [Row]) -> Bool {
     and every delay in @delays {
       any row in rows { row.is_at(@port) and row.is_delay(delay) }
     }
+    and every event in @events {
+      any row in rows { row.is_at(@port) and row.is_event(event) }
+    }
+}
+
+proof fn more_rows_still_back(call: PortCall, some_rows: [Row], rows: [Row]) {
+  require call.is_backed_by(some_rows), every row in some_rows { rows.has(row) }
+  claim call.is_backed_by(rows)
 }
 
 spec fn has_milestone(rows: [Row], port: Str, milestone: Milestone, time: Stamp) -> Bool {
@@ -290,4 +306,8 @@ spec fn has_milestone(rows: [Row], port: Str, milestone: Milestone, time: Stamp)
 
 spec fn Row.is_delay(self, delay: Delay) -> Bool {
   @event == delay.cause and @from == delay.from and @to == delay.to
+}
+
+spec fn Row.is_event(self, event: Event) -> Bool {
+  @milestone() is none and @event == event.name and @from == event.at and @to is none
 }

@@ -129,6 +129,8 @@ pub fn stray_delay(call: PortCall, terms: Terms) -> (Delay, Treatment)? {
 // Finds an event that the terms name as a cause. It's probably a delay whose end was left out, and
 // if it were only listed, the time that it should have covered would be miscounted.
 pub fn unended_delay(call: PortCall, terms: Terms) -> (Event, Treatment)? {
+  claim (result is none) == has_no_unended_delay(call, terms)
+
   for event in call.events {
     if terms.treatment(event.as_delay()) is some(treatment) { return (event, treatment) }
   }

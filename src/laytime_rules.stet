@@ -189,6 +189,13 @@ pub spec fn has_own_delays(call: PortCall, terms: Terms) -> Bool {
   }
 }
 
+// No row that has such a cause was taken for an event, and so left out of the count.
+pub spec fn has_no_unended_delay(call: PortCall, terms: Terms) -> Bool {
+  every event in call.events {
+    not is_named(terms, Delay { cause: event.name, from: event.at, to: event.at })
+  }
+}
+
 // What a charterer would object to never happens, whatever the facts and the terms are.
 pub proof fn nothing_is_overcharged(counted: Tally, statement: Facts, terms: Terms) {
   require counted.is_count_of(statement, terms)

@@ -55,6 +55,12 @@ pub fn load(folder: Path) -> Voyage fails Failure {
     every call in result.statement.calls { laytime.has_own_delays(call, result.terms.laytime) }
   }
 
+  claim if succeeds {
+    every call in result.statement.calls {
+      laytime.has_no_unended_delay(call, result.terms.laytime)
+    }
+  }
+
   claim if succeeds and result.terms.laytime.pumping is not none {
     every call in result.statement.calls {
       call.operation is :loading or call.discharge_commenced is not none
