@@ -42,6 +42,14 @@ pub spec fn are_in_order(calls: [PortCall]) -> Bool {
   }
 }
 
+pub spec fn PortCall.differs_only_in_events(self, other: PortCall) -> Bool {
+  PortCall { ..self, events: other.events } == other
+}
+
+pub spec fn differ_only_in_events(calls: [PortCall], others: [PortCall]) -> Bool {
+  calls.size == others.size and every at, call in calls { call.differs_only_in_events(others[at]) }
+}
+
 pub data Invalid { message: Text }
 
 table Milestone       | label: Str {

@@ -281,6 +281,21 @@ pub proof fn relief_never_adds_time(calls: [PortCall], terms: Terms, plain: Term
   }
 }
 
+pub proof fn events_take_no_time(calls: [PortCall], others: [PortCall], terms: Terms) {
+  require facts.differ_only_in_events(calls, others)
+  claim used_in(calls, terms) == used_in(others, terms)
+  claim pumped_in(calls, terms) == pumped_in(others, terms)
+  decreases calls.size
+
+  if calls.last() is some(last) {
+    at = calls.size - 1
+    carried = carried_from(calls[..at], terms)
+    events_take_no_time(calls[..at], others[..at], terms)
+    pumps_alike(last, others[at], terms, last.completed.minute)
+    counts_alike(last, others[at], terms, last.hoses_disconnected.minute, carried)
+  }
+}
+
 // The rest only helps to prove that the code gives that count.
 
 spec fn is_relieved(reliefs: [Relief], minute: Int, is_on_demurrage: Bool) -> Bool {
@@ -403,5 +418,24 @@ proof fn stays_behind(
 
   if until > start_of(call, terms) {
     stays_behind(call, terms, plain, until - 1, carried, plain_carried)
+  }
+}
+
+proof fn pumps_alike(call: PortCall, other: PortCall, terms: Terms, until: Int) {
+  require call.differs_only_in_events(other)
+  claim pumped_until(call, terms, until) == pumped_until(other, terms, until)
+  decreases max(until - call.all_fast.minute, 0)
+
+  if until > call.all_fast.minute { pumps_alike(call, other, terms, until - 1) }
+}
+
+proof fn counts_alike(call: PortCall, other: PortCall, terms: Terms, until: Int, carried: Carried) {
+  require call.differs_only_in_events(other)
+  claim used_until(call, terms, until, carried) == used_until(other, terms, until, carried)
+  decreases max(until - start_of(call, terms), 0)
+
+  if until > start_of(call, terms) {
+    counts_alike(call, other, terms, until - 1, carried)
+    pumps_alike(call, other, terms, until - 1)
   }
 }

@@ -35,6 +35,15 @@ pub proof fn relief_never_raises_a_claim(sailed: Voyage, plain: Voyage) {
   laytime.relief_never_adds_time(sailed.statement.calls, sailed.terms.laytime, plain.terms.laytime)
 }
 
+// Listing a moment never changes the amount or the deadline.
+pub proof fn events_never_change_a_claim(sailed: Voyage, plain: Voyage) {
+  require plain.terms == sailed.terms
+  require facts.differ_only_in_events(sailed.statement.calls, plain.statement.calls)
+  claim sailed.amount == plain.amount and sailed.deadline.minute == plain.deadline.minute
+
+  laytime.events_take_no_time(sailed.statement.calls, plain.statement.calls, sailed.terms.laytime)
+}
+
 pub fn Voyage.new(take terms: Charter, take statement: Facts) -> Voyage fails Failure {
   claim if succeeds {
     result.terms == old terms and result.statement == old statement
