@@ -289,10 +289,7 @@ pub proof fn events_take_no_time(calls: [PortCall], others: [PortCall], terms: T
 
   if calls.last() is some(last) {
     at = calls.size - 1
-    carried = carried_from(calls[..at], terms)
     events_take_no_time(calls[..at], others[..at], terms)
-    pumps_alike(last, others[at], terms, last.completed.minute)
-    counts_alike(last, others[at], terms, last.hoses_disconnected.minute, carried)
   }
 }
 
@@ -418,24 +415,5 @@ proof fn stays_behind(
 
   if until > start_of(call, terms) {
     stays_behind(call, terms, plain, until - 1, carried, plain_carried)
-  }
-}
-
-proof fn pumps_alike(call: PortCall, other: PortCall, terms: Terms, until: Int) {
-  require call.differs_only_in_events(other)
-  claim pumped_until(call, terms, until) == pumped_until(other, terms, until)
-  decreases max(until - call.all_fast.minute, 0)
-
-  if until > call.all_fast.minute { pumps_alike(call, other, terms, until - 1) }
-}
-
-proof fn counts_alike(call: PortCall, other: PortCall, terms: Terms, until: Int, carried: Carried) {
-  require call.differs_only_in_events(other)
-  claim used_until(call, terms, until, carried) == used_until(other, terms, until, carried)
-  decreases max(until - start_of(call, terms), 0)
-
-  if until > start_of(call, terms) {
-    counts_alike(call, other, terms, until - 1, carried)
-    pumps_alike(call, other, terms, until - 1)
   }
 }
