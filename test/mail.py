@@ -130,7 +130,7 @@ make_voyage("c1")
 send("c1", b"299 odd", 0, "sent")
 run(1, "send", "c1")
 
-# Far more than any office has: 20,000 earlier claims, 6,000 delays and 30 MB of scans.
+# Far more than any office has: 20,000 earlier claims, 6,000 delays, 6,000 moments and 30 MB of scans.
 book = json.loads(LEDGER.read_text())
 book["attempts"] += [{**book["attempts"][4], "voyage": f"old {number}"} for number in range(20_000)]
 LEDGER.write_text(json.dumps(book))
@@ -148,12 +148,16 @@ with open("large/facts.csv", "a") as facts:
         at = commenced + datetime.timedelta(minutes=count % 500 * 3)
         cause = "swell" if count % 2 else "shore stoppage"
         facts.write(f"Rotterdam,{cause},{at},{at + datetime.timedelta(minutes=1)}\n")
+    for count in range(6_000):
+        facts.write(f"Rotterdam,gauged {count},{commenced - datetime.timedelta(minutes=count // 2)},\n")
 charter = json.loads(Path("large/charter.json").read_text())
 charter["laytime"]["half_time"] = [{"cause": "swell", "also_in_laytime": True}]
 charter["laytime"]["pumping"] = {"hours": 12, "excused": ["shore stoppage"]}
 Path("large/charter.json").write_text(json.dumps(charter))
 sheet = run(0, "sheet", "large")
 assert b"excepted: slow pumping" in sheet and b"half laytime: swell" in sheet
+listed = [int(line.split()[2]) for line in sheet.splitlines() if line.startswith(b"Event: gauged")]
+assert listed == sorted(range(6_000), key=lambda count: -(count // 2))
 Path("large/documents/printed.txt").write_bytes(sheet)
 Path("large/documents/scans.pdf").write_bytes(os.urandom(30_000_000))
 send("large", b"250 taken", 0, "sent")
