@@ -56,3 +56,37 @@ Documents:
 - An old sheet goes out if the voyage number has been corrected since, or if a blank line comes before its title. So does a file called demurrage-time-sheet.pdf, whatever it says.
 - Windows' Thumbs.db is mailed to the charterer.
 - A document that's a link to a file elsewhere, such as a shared charter party, stops the claim with "access is denied" and advice to edit package.stet.
+
+## 2027-01-07, second review, at f2063ed
+I looked where the review above didn't, and found one new bug, in the built program with a relay on loopback. The code hasn't changed since that review, so its four bugs are still open. Every input below is a changed copy of example/, which claims USD 32,170.13.
+
+### What I tried
+- TLS by STARTTLS and on port 465, signing in with PLAIN and LOGIN, bad certificates, and a relay that withheld STARTTLS. No password went out unencrypted, or reached the editor's environment.
+- Relays that refused in the middle of a mail, had a size limit, or took 45 s to confirm. A ledger that couldn't grow, before and after the mail. The ledger never said more than was known.
+- vim and ed on a real terminal, with Ctrl-C, `:cq`, SIGTERM and a closed terminal. No saved edit was lost.
+- What the relay received for long, quoted and non-Latin names and file names, and for letters with lone dots and long lines.
+- 2,000 random voyages against the build from before moments (d744874). The output was the same for all. Adding moments to the 1,909 that were accepted changed no figure, deadline or line of the count.
+- Text that resembles a time, a number or a row. facts.csv and ledger.json cut short at every byte. Odd paths, redirected input and output, and a release built as README.md says.
+- 2,000 documents, 100 causes with 5,000 delays, and a ledger of 100,000 claims took under 2 s each.
+- I didn't try a network drive or a second user account, since this machine's rules allow neither.
+
+### The bug
+**5. A span of time, such as 14:30-15:08, is taken for a time with its UTC offset. The claim is then too large, or goes out after its deadline.**
+- Input: write the last row as a statement of facts often has it, `Rotterdam,hoses disconnected,2026-12-27 14:30-15:08,` and send.
+- Right: exit 2, as for `2026-12-27 15:08`, or for the same span with spaces around its dash. README.md asks for each time with its UTC offset, and this has none. No port's clock is more than 12 hours behind UTC.
+- Seen: a claim for USD 48,315.97 was mailed, which is 16,145.84 too much, with no warning. The sheet says `Hoses disconnected  2026-12-27 14:30-15:08`, just as the clerk meant it, but counts until 06:38 on the next day. With Ras Tanura's hoses at `2026-12-03 18:45-19:15` instead, the claim is USD 54,826.38.
+- The deadline moves too. With `days` set to 11, a send at 16:25 UTC on 7 January was rightly refused, as time-barred since 13:00 UTC. With discharge completed at `2026-12-27 13:30-14:00` and the hoses as above, it was mailed.
+- A morning's span, such as `09:45-10:30`, is accepted too, and may look like a real offset.
+
+### More on bug 1
+- To see it, keep the ledger under /tmp or $TMPDIR. Elsewhere, that review's link is refused with "access is denied". A link to a ledger.json in a subfolder is accepted outside those too.
+- A hard link needs no race. After `ln books/ledger.json b2/ledger.json`, a send with `DEMURRAGE_LEDGER=b2` and then one with `books` both mailed the voyage.
+
+### For the owner to decide
+I tried each of these. None breaks a written rule, but each could hurt.
+- **Should there be a way to correct a claim that was sent?** A rate typed as `25.000`, as a Norwegian clerk might, was mailed as a claim for USD 32.17. After that, `send` and `settle` both refuse, so the right claim can't go by this tool.
+- **Should laytime be given in hours and minutes?** `72.30` is 72h 18m, and claims USD 208.33 more than 72h 30m does. 72h 20m can't be entered at all, since hours have two decimals and must come to whole minutes.
+- **Should an extra column in facts.csv be an error,** as an unknown field in charter.json is? It's ignored, and can swallow a row. With a `remarks` column, and a ditto mark (`"`) typed on Ras Tanura's all fast and bad weather rows, the second row becomes part of a quoted remark. The weather is then charged, USD 6,250 too much, with no warning.
+- A `y` that was typed before the letter was shown counts as the yes.
+- A relay's own words aren't shown or recorded. For `550 5.7.1 blocked, see our policy`, the clerk gets the codes and "perhaps because of a sending limit or a setting".
+- A relay on this machine that wants STARTTLS but no login can't be used. The tool never starts TLS with it, and its advice names `Relay.with_login_from_env`, which means nothing to a clerk.
