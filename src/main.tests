@@ -143,6 +143,35 @@ test "a voyage folder that's wrong is reported by file" with scenarios {
   })
 }
 
+fn wrong_offset(line: Int) -> CommandResult {
+  stopped(
+    2,
+    "v/facts.csv: from: has a wrong UTC offset, or is a span of time and not one time, "
+      + "on line {line}",
+  )
+}
+
+test "a span isn't taken for a time with its UTC offset" with scenarios {
+  (time_written, span, line) = each(
+    ("12-27 15:08+01:00", "12-27 14:30-15:08", 14),
+    ("fast,2026-12-26 12:00+01:00", "fast,2026-12-26 09:45-10:30", 11),
+  )
+  in_office(() => {
+    change_file("v/facts.csv", time_written, span)
+    expect run_command(each("send v", "check v", "sheet v"), input: "y\n") == wrong_offset(line)
+    expect mails() == []
+  })
+}
+
+test "spans don't let a claim go out after its deadline" with scenarios {
+  in_office(() => {
+    change_file("v/facts.csv", "12-27 14:00+01:00", "12-27 13:30-14:00")
+    change_file("v/facts.csv", "12-27 15:08+01:00", "12-27 14:30-15:08")
+    set_clock(moment(deadline))
+    expect send() == wrong_offset(13) and mails() == []
+  })
+}
+
 test "a misspelled or impossible term isn't passed over" with scenarios {
   (original, replacement, field) = each(
     ("also_on_demurrage", "also_on_demurage", "also_on_demurage"),
