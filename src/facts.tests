@@ -126,6 +126,34 @@ test "a call may begin at the minute that the last one ends, but no sooner" {
     == "Rotterdam: the call begins before the one at Ras Tanura ends"
 }
 
+const clocks_behind_utc =
+  "00:00 01:00 02:00 02:30 03:00 03:30 04:00 05:00 06:00 07:00 08:00 09:00 09:30 10:00 11:00 12:00"
+
+test "in any row and any spelling, an offset is read just if a port's clock can have it" {
+  (row, column) = each(
+    ("A,notice tendered,2026-12-02 10:00OFFSET,", "from"),
+    ("A,notice tendered,2026-12-02 10:00Z,\nA,anchored,2026-12-02T10:00OFFSET,", "from"),
+    ("A,notice tendered,2026-12-02 10:00Z,\nA,fog,2026-12-01 10:00Z,2026-12-03 10:00 OFFSET", "to"),
+  )
+  statement = """
+    port,event,from,to
+    A,all fast,2026-12-05 00:00Z,
+    A,discharge completed,2026-12-06 00:00Z,
+    A,hoses disconnected,2026-12-06 01:00Z,
+    {row}
+    """
+  refusal = "{column}: has a wrong UTC offset, or is a span of time and not one time, "
+    + "on line {statement.lines().size}"
+  (sign, colon) = (each("+", "-"), each(":", ""))
+  for minutes in 0..24 * 60 {
+    clock = "{(minutes / 60).zero_pad(2)}:{(minutes % 60).zero_pad(2)}"
+    is_real = if sign == "+" { clock <= "14:00" } else { clocks_behind_utc.contains(clock) }
+    offset = sign + clock.replace(":", colon)
+    expect (offset, problem(statement.replace("OFFSET", offset)))
+      == (offset, if is_real { "no problem" } else { refusal })
+  }
+}
+
 test "damaged facts are read or refused, and never crash" (position: u16, new_byte: u8?) {
   var damaged = copy example.bytes
   at = Int(position) % damaged.size
