@@ -1,7 +1,7 @@
 // The statement of facts: what happened at each port, and when.
 import csv
 import ./names { Name }
-import ./stamp { Stamp }
+import ./stamp { PortTime, Stamp }
 
 pub type Operation = loading | discharge
 
@@ -62,7 +62,7 @@ table Milestone       | label: Str {
 }
 
 // A row with no `to` is a milestone or an event, and any other is a delay.
-data Row is csv.Csv { port: Name, event: Name, from: Stamp, to: Stamp? }
+data Row is csv.Csv { port: Name, event: Name, from: PortTime, to: PortTime? }
 
 fn Row.milestone(self) -> Milestone? {
   event = names.key(@event)

@@ -29,6 +29,15 @@ pub Stamp is FromText {
   }
 }
 
+// A span such as 14:30-15:08 reads as a time behind UTC, so only a real clock's offset is taken.
+pub type PortTime = Stamp
+  where is_port_offset(it.offset), "has a wrong UTC offset, or is a span of time and not one time"
+
+fn is_port_offset(minutes: time.Offset) -> Bool {
+  -12 * 60 <= minutes <= 14 * 60
+    and (minutes >= 0 or minutes % 60 == 0 or minutes is -150 | -210 | -570)
+}
+
 pub fn Stamp.moment(self) -> Moment { Moment.from_seconds(@minute * 60) }
 
 // As in "1d 02h 05m".

@@ -51,4 +51,7 @@ pub fn Visit.rows(self, port: Str, start: Int) -> Text {
 }
 
 // Each time is written in another zone.
-fn written(minute: Minute) -> Text { "{Stamp { minute, offset: minute % 7 * 30 - 90 }}" }
+fn written(minute: Minute) -> Text {
+  offsets = [-210, -150, -60, 0, 30, 60, 90]
+  "{Stamp { minute, offset: offsets[minute % offsets.size] }}"
+}
