@@ -311,6 +311,58 @@ test "a delay that the terms name has to touch its call, and any other needn't" 
   })
 }
 
+fn moment_for_delay(
+  port: Str,
+  name: Str,
+  at: Str,
+  cause: Str,
+  treatment: Str = "is an agreed exception",
+) -> CommandResult {
+  stopped(
+    2,
+    "v/facts.csv: {port}: the moment \"{name}\" at {at} names a cause that {treatment}, "
+      + "so enter one delay called \"{cause}\" in its place, with a \"to\" time",
+  )
+}
+
+test "an exception that's written as two moments isn't charged" with scenarios {
+  in_office(() => {
+    change_file(
+      "v/facts.csv",
+      "bad weather,2026-12-02 20:00+03:00,2026-12-03 02:00+03:00",
+      "bad weather commenced,2026-12-02 20:00+03:00,\n"
+        + "Ras Tanura,bad weather ceased,2026-12-03 02:00+03:00,",
+    )
+    expect run_command(each("sheet v", "check v", "send v"), input: "y\n") == moment_for_delay(
+      "Ras Tanura",
+      "bad weather commenced",
+      "2026-12-02 20:00+03:00",
+      "bad weather",
+    )
+    expect mails() == []
+  })
+}
+
+test "a moment can't name a cause even beside its delay, but may resemble one" with scenarios {
+  at = "2026-12-26 14:00+01:00"
+  rows = """
+    Rotterdam,ice,{at},2026-12-26 18:00+01:00
+    Rotterdam,notice accepted,{at},
+    Rotterdam,icebreaker alongside,{at},
+    Rotterdam,weather report received,{at},
+
+    """
+  in_office(() => {
+    add_terms(`"half_time": [{"cause": "ice"}]`)
+    write_file("v/facts.csv", example_facts + rows)
+    expect run_command("sheet v").stdout.count("\nEvent: ") == 3
+
+    write_file("v/facts.csv", "{example_facts}{rows}Rotterdam,Stopped (ICE),{at},\n")
+    expect run_command("sheet v")
+      == moment_for_delay("Rotterdam", "Stopped (ICE)", at, "ice", "counts as half time")
+  })
+}
+
 test "an exception whose end was left out isn't taken for a moment, and charged" with scenarios {
   in_office(() => {
     change_file("v/facts.csv", ",2026-12-03 02:00+03:00", ",")
