@@ -13,6 +13,10 @@ test "a number counts, in whatever script it's typed" {
   expect key("二〇二六") != key("二二六")
 }
 
+test "a name may have nothing but digits, in any script" {
+  expect Name.of(each("12/26", "１２/２６", "٨٨", "८")) is not none
+}
+
 table Word | small: Str | capital: Str {
   star     | "star"     | "STAR"
   asgard   | "åsgard"   | "A\u{30a}SGARD"
