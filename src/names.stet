@@ -8,7 +8,7 @@ fn is_name(text: Str) -> Bool {
   text.chars.any(is_significant) and not text.chars.any(char => char.is_unsafe_to_print())
 }
 
-fn is_significant(char: Char) -> Bool { char.is_digit() or unicode.is_letter(char) }
+fn is_significant(char: Char) -> Bool { unicode.is_digit(char) or unicode.is_letter(char) }
 
 // Two names are the same if their keys are. A key has only the letters and digits, in lower case,
 // but keeps two numbers apart, since voyage 1/23 isn't voyage 12/3.
