@@ -1,7 +1,7 @@
 # Notes
 
 ## Open questions
-- Should a row with no `to` time be listed as a moment even if the laytime terms name its event as a cause, as with "bad weather"? It's still an error. It's most likely a delay whose end was left out, and listing it would charge excepted time, against rule 4. Half-time and excused causes would be miscounted too, so they're treated alike.
+- Should a moment be refused if it spaces a cause's words differently, as "break-down commenced" does the cause "breakdown"? It is, since names are compared without spaces, and listing it would charge excepted time, against rule 4. The price is that the cause "swell" also refuses "ship's well sounded", which the clerk then has to reword.
 
 ## Rules that must always hold
 1. No claim goes out without every document that the time-bar clause names.
@@ -28,6 +28,7 @@
 - Without a pumping warranty, `discharge commenced` is only shown. It's still an error if it's repeated, at a loading port, before all fast or after discharge completed.
 - A `discharge commenced` row with a `to` time is a delay. It doesn't stand for the milestone under a pumping warranty.
 - A moment's time isn't checked, so it may lie in another port's call, or in the future. Two rows that are alike are both listed.
+- Symbols, such as +, part a moment's words as punctuation does. If a moment has several causes in its name, the error gives the longest.
 - A port is spelled as in its first row that isn't a moment.
 - A port's `Pumping time` includes its slow minutes. `excused` may list a cause twice.
 - A new line of the time sheet begins where a delay with an excepted or half-time cause begins or ends, and otherwise only where "Counts as" changes. Of overlapping delays that halve a line, it names the one that began first, or on a tie the earlier row.

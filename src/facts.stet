@@ -153,9 +153,6 @@ pub fn Delay.has_cause(self, cause: Name) -> Bool {
   names.key(@cause) == names.key(cause)
 }
 
-// The delay that this would be if its row had the same time for `to`.
-pub fn Event.as_delay(self) -> Delay { Delay { cause: @name, from: @at, to: @at } }
-
 pub fn PortCall.arrival(self) -> Int { min(@notice_tendered.minute, @all_fast.minute) }
 
 // Puts together the rows of one port.

@@ -126,16 +126,29 @@ pub fn stray_delay(call: PortCall, terms: Terms) -> (Delay, Treatment)? {
   none
 }
 
-// Finds an event that the terms name as a cause. It's probably a delay whose end was left out, and
-// if it were only listed, the time that it should have covered would be miscounted.
-pub fn unended_delay(call: PortCall, terms: Terms) -> (Event, Treatment)? {
+// Finds an event that has a cause in its name, and that cause. It's probably one end of a delay,
+// and if it were only listed, the time that the delay should have covered would be miscounted.
+pub fn unended_delay(call: PortCall, terms: Terms) -> (Event, Name, Treatment)? {
   claim (result is none) == has_no_unended_delay(call, terms)
 
+  causes = terms.causes()
   for event in call.events {
-    if terms.treatment(event.as_delay()) is some(treatment) { return (event, treatment) }
+    named = causes.filter(((cause, _)) => names.has_words(event.name, cause))
+
+    // "Ice breaking ceased" is about ice breaking, even if ice is a cause too.
+    (cause, treatment) = named.max_by(((cause, _)) => names.key(cause).size) else continue
+    return (event, cause, treatment)
   }
 
   none
+}
+
+// The strongest terms come first.
+fn Terms.causes(self) -> List<(Name, Treatment)> {
+  excused = @pumping?.excused else []
+  @exceptions.map(term => (term.cause, Treatment.excepted))
+    + @half_time.map(term => (term.cause, Treatment.half_time))
+    + excused.map(cause => (cause, Treatment.excused))
 }
 
 // Time runs from the end of the notice time or from all fast, whichever is first, until the hoses

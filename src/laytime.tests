@@ -116,3 +116,15 @@ test "a moment is caught just if it has a cause's words, together and in order" 
   expect (unended_delay(call, agreed) is not none)
     == any at in 0..words.size { words[at..].starts_with(cause) }
 }
+
+test "of the causes in a moment's name, the longest is reported, under its strongest term" {
+  agreed = Terms {
+    ..terms(72),
+    exceptions: [Exception { cause: "ice" }],
+    half_time: [HalfTime { cause: "ice breaking" }],
+    pumping: Warranty { hours: 24, excused: ["Ice-Breaking"] },
+  }
+
+  call = facts.parse("{example}Rotterdam,ice breaking ceased,2026-12-26 14:00+01:00,\n").calls[1]
+  expect unended_delay(call, agreed) is some((_, "ice breaking", :half_time))
+}

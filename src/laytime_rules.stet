@@ -189,10 +189,16 @@ pub spec fn has_own_delays(call: PortCall, terms: Terms) -> Bool {
   }
 }
 
-// No row that has such a cause was taken for an event, and so left out of the count.
+// No row that is such a cause, or has one among its words, was taken for an event, and so left out
+// of the count.
 pub spec fn has_no_unended_delay(call: PortCall, terms: Terms) -> Bool {
   every event in call.events {
     not is_named(terms, Delay { cause: event.name, from: event.at, to: event.at })
+      and (every exception in terms.exceptions { not names.has_words(event.name, exception.cause) })
+      and (every term in terms.half_time { not names.has_words(event.name, term.cause) })
+      and if terms.pumping is some(warranty) {
+        every cause in warranty.excused { not names.has_words(event.name, cause) }
+      }
   }
 }
 

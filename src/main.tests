@@ -366,19 +366,16 @@ test "a moment can't name a cause even beside its delay, but may resemble one" w
 test "an exception whose end was left out isn't taken for a moment, and charged" with scenarios {
   in_office(() => {
     change_file("v/facts.csv", ",2026-12-03 02:00+03:00", ",")
-    expect run_command(each("sheet v", "check v", "send v"), input: "y\n") == stopped(
-      2,
-      `v/facts.csv: Ras Tanura: "bad weather" from 2026-12-02 20:00+03:00 `
-        + `is an agreed exception, so it needs a "to" time`,
-    )
+    expect run_command(each("sheet v", "check v", "send v"), input: "y\n")
+      == moment_for_delay("Ras Tanura", "bad weather", "2026-12-02 20:00+03:00", "bad weather")
     expect mails() == []
   })
 }
 
 test "a half-time or excused cause needs its end, but only under those terms" with scenarios {
-  (cause, treatment) = each(
-    ("STORM", "counts as half time"),
-    ("shore-stoppage", "is excused under the pumping warranty"),
+  (cause, agreed, treatment) = each(
+    ("STORM", "storm", "counts as half time"),
+    ("shore-stoppage", "shore stoppage", "is excused under the pumping warranty"),
   )
   at = "2026-12-26 13:00+01:00"
   in_office(() => {
@@ -391,10 +388,7 @@ test "a half-time or excused cause needs its end, but only under those terms" wi
     add_terms(
       `"half_time": [{"cause": "storm"}], "pumping": {"hours": 24, "excused": ["shore stoppage"]}`
     )
-    expect run_command("sheet v") == stopped(
-      2,
-      "v/facts.csv: Rotterdam: \"{cause}\" from {at} {treatment}, so it needs a \"to\" time",
-    )
+    expect run_command("sheet v") == moment_for_delay("Rotterdam", cause, at, agreed, treatment)
   })
 }
 

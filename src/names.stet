@@ -28,6 +28,33 @@ pub fn key(name: Str) -> Text {
   kept
 }
 
+// Whether some whole words of a name, together and in order, are the same name as `phrase`.
+pub fn has_words(name: Str, phrase: Str) -> Bool {
+  claim if key(name) == key(phrase) { result }
+
+  (whole, wanted) = (key(name), key(phrase))
+  if whole == wanted { return true }
+  if not whole.contains(wanted) { return false }
+
+  words = unicode.split_where(name, parts_words).filter(word => not word.is_empty())
+  for first in 0..words.size {
+    var run = ""
+    for word in words[first..] {
+      run.add("{word} ")
+      found = key(run)
+      if found == wanted { return true }
+      if not wanted.starts_with(found) { break }
+    }
+  }
+
+  false
+}
+
+// A mark or a soft hyphen is inside its word, but a zero-width space isn't.
+fn parts_words(char: Char) -> Bool {
+  char.is_space() or char == '\u{200b}' or unicode.is_punctuation_or_symbol(char)
+}
+
 pub fn first_repeated(listed: [Name]) -> Name? {
   claim (result is none) == are_distinct(listed)
 

@@ -6,6 +6,12 @@ expect key("Star™ №12") == key("star 12")
 expect key("1/23") != key("12/3")
 expect Name.of(each("", " - ", "two\nlines")) is none
 
+test "a cause's words may be joined or split, as in any name, but stay whole" {
+  expect has_words(each("badweather", "BadWeather ceased", "stop: bad / weather"), "bad weather")
+  expect has_words("break-down commenced", "breakdown")
+  expect not has_words(each("weather bad", "bad, cold weather", "bad weathering"), "bad weather")
+}
+
 test "a number counts, in whatever script it's typed" {
   expect key(each("Log ２", "Log ٢", "Log ②")) == key("log 2")
   expect key("V１/２３") == key("v1-23")

@@ -105,10 +105,11 @@ pub fn load(folder: Path) -> Voyage fails Failure {
       )
     }
 
-    if laytime.unended_delay(call, terms.laytime) is some((event, treatment)) {
+    if laytime.unended_delay(call, terms.laytime) is some((event, cause, treatment)) {
       fail unusable(
-        "{facts_path.display()}: {call.port}: \"{event.name}\" from {event.at} "
-          + "{treatment.description}, so it needs a \"to\" time"
+        "{facts_path.display()}: {call.port}: the moment \"{event.name}\" at {event.at} "
+          + "names a cause that {treatment.description}, "
+          + "so enter one delay called \"{cause}\" in its place, with a \"to\" time"
       )
     }
 
