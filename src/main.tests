@@ -1,4 +1,5 @@
 // These tests run the real main on a simulated machine.
+import file_details
 import io
 import json
 import sim
@@ -1053,6 +1054,36 @@ test "clerks who send at the same time mail each voyage once" with scenarios {
 
     expect runs.map(ran => ran.exit_code).sorted() == [0, 0, 1]
     expect mails().size == 2 and outcomes() == [:sent, :sent]
+  })
+}
+
+fn make_link(target: Path, at: Path) {
+  file_details.make_symlink(target, at) catch _ { panic("the link can be made") }
+}
+
+fn send_with(ledger_folder: Str, folder: Str = "v") -> CommandResult {
+  run_command("DEMURRAGE_LEDGER={ledger_folder} send {folder}", input: "y\n")
+}
+
+fn linked_ledger(folder: Str) -> CommandResult {
+  stopped(
+    2,
+    "{folder}/ledger.json is a symbolic link, which could let a voyage be mailed twice. "
+      + "Set DEMURRAGE_LEDGER to the ledger's own folder",
+  )
+}
+
+test "a clerk whose ledger.json is a link doesn't mail a voyage a second time" with scenarios {
+  in_office(() => {
+    write_file("/tmp/books/ledger.json", empty_ledger)
+    write_file("/tmp/b2/.keep", "")
+    make_link("../books/ledger.json", "/tmp/b2/ledger.json")
+    folders = ["/tmp/books", "/tmp/b2"]
+    runs = simulate(only: [], () => tasks.map_index(2, index => send_with(folders[index])))
+
+    expect mails().size == 1
+    expect runs[0].exit_code == 0 and runs[1] == linked_ledger("/tmp/b2")
+    expect read_file("/tmp/b2/ledger.lock") is none
   })
 }
 
