@@ -1,4 +1,5 @@
 // Keeps the ledger on disk, in one folder for all voyages.
+import file_details
 import io
 import json
 import settings
@@ -63,6 +64,14 @@ pub fn lock(folder: Path) -> Lock fails Failure {
 // Without the lock, the ledger may be out of date as soon as it's read.
 pub fn read(folder: Path) -> Ledger fails Failure {
   claim before io.read(path, _) { path == ledger_path(folder) }
+
+  // What's read was found in this very folder, so it's this folder's lock that guards it.
+  claim before io.read(path, _) {
+    last file_details.metadata(looked_at, follows_links) returned found
+      and looked_at == path
+      and not follows_links
+      and found?.kind != :link
+  }
 
   // A ledger is only ever what its file says, so nothing stands in for one that's lost.
   claim if succeeds {
