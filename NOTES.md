@@ -16,6 +16,7 @@
 10. A voyage with no half time, no pumping warranty and no `discharge commenced` milestone, if its statement is accepted, gets exactly the sheet that it got before the tool knew of them.
 11. Listing a moment never changes the amount or the deadline.
 12. A voyage with no moments, if its statement is accepted, gets exactly the sheet that it got before the tool knew of them.
+13. A symbolic link to the ledger never lets a voyage be mailed twice.
 
 ## Other rules
 - Names of ports, causes, documents, vessels and voyages are compared without case, spaces or punctuation, except that two numbers stay apart: 1/23 isn't 12/3. A number counts in any script, so ２ is 2 and Ⅱ is II. Likewise Ａ is A, and the Turkish ı and İ are i. Accents count, and so do the vowel and tone signs of scripts such as Hindi and Thai. Optional marks, such as Arabic vowels, don't.

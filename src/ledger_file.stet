@@ -14,6 +14,7 @@ pub fn find_folder() -> Path fails Failure {
     setting else fail unusable("set DEMURRAGE_LEDGER to the folder that the ledger is kept in")
   if not is_folder(folder) { fail lost("the ledger's folder {folder.display()}") }
   if not has_ledger(folder) { fail lost(ledger_path(folder).display()) }
+  check_unlinked(ledger_path(folder))
   folder
 }
 
@@ -29,6 +30,17 @@ pub fn check_unstarted(folder: Path) fails Failure {
 
 fn has_ledger(folder: Path) -> Bool fails Failure {
   io.exists(ledger_path(folder)) catch e { fail unusable("{e.unquoted()}") }
+}
+
+// Through a link, a clerk would change the ledger under another folder's lock.
+fn check_unlinked(path: Path) fails Failure {
+  found = file_details.metadata(path, follow: false) catch e { fail unusable("{e.unquoted()}") }
+  if found?.kind == :link {
+    fail unusable(
+      "{path.display()} is a symbolic link, which could let a voyage be mailed twice. "
+        + "Set DEMURRAGE_LEDGER to the ledger's own folder"
+    )
+  }
 }
 
 fn is_folder(path: Path) -> Bool fails Failure {
@@ -82,6 +94,7 @@ pub fn read(folder: Path) -> Ledger fails Failure {
   }
 
   path = ledger_path(folder)
+  check_unlinked(path)
   saved = io.read(path) catch e {
     fail if e.reason is :missing { lost(path.display()) } else { unusable("{e.unquoted()}") }
   }

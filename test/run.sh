@@ -38,5 +38,16 @@ ln -s ../unmounted/ledger.json linked/ledger.json
 expect_exit 1 "$PROGRAM" start-ledger linked
 expect_text err already
 
+# A link to the ledger's folder works, but one to ledger.json doesn't, wherever it leads.
+ln -s books alias
+expect_exit 0 env DEMURRAGE_LEDGER=alias "$PROGRAM" ledger
+mkdir b2
+ln -s ../books/ledger.json b2/ledger.json
+for folder in b2 linked; do
+  expect_exit 2 env DEMURRAGE_LEDGER=$folder "$PROGRAM" settle 1 sent
+  expect_text err "the ledger's own folder"
+  test ! -e $folder/ledger.lock
+done
+
 expect_exit 0 "$PROGRAM" --help
 expect_text out usage
