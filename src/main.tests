@@ -173,6 +173,28 @@ test "spans don't let a claim go out after its deadline" with scenarios {
   })
 }
 
+test "ditto marks in an extra column don't swallow a row" with scenarios {
+  statement = example_facts.replace("\n", ",\n").replace("to,\n", "to,remarks\n")
+  in_office(() => {
+    write_file("v/facts.csv", statement)
+    change_file(
+      "v/facts.csv",
+      "10:30+03:00,\nRas Tanura,all",
+      "10:30+03:00,per agent\nRas Tanura,all",
+    )
+    expect run_command("sheet v") == CommandResult { stdout: example_sheet }
+
+    change_file("v/facts.csv", "\nRas Tanura,bad weather", "\"\nRas Tanura,bad weather")
+    change_file("v/facts.csv", "\nRas Tanura,loading", "\"\nRas Tanura,loading")
+    expect run_command(each("send v", "check v", "sheet v"), input: "y\n") == stopped(
+      2,
+      "v/facts.csv: a cell that begins on line 4 runs over the line's end, "
+        + "so close its quote or remove the ditto mark",
+    )
+    expect mails() == []
+  })
+}
+
 test "a misspelled or impossible term isn't passed over" with scenarios {
   (original, replacement, field) = each(
     ("also_on_demurrage", "also_on_demurage", "also_on_demurage"),
