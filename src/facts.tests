@@ -154,6 +154,43 @@ test "in any row and any spelling, an offset is read just if a port's clock can 
   }
 }
 
+table Remark    | text: Str                  | runs_over: Bool {
+  plain         | "per agent"                | false
+  quoted        | `"by email, to the agent"` | false
+  inches        | `"two 16"" arms"`          | false
+  empty_quotes  | `""`                       | false
+  ditto         | `"`                        | true
+  unclosed      | `"16"" arm`                | true
+  two_lines     | "\"by\nemail\""            | true
+  old_mac_lines | "\"by\remail\""            | true
+}
+
+test "whatever is in an extra column, each line is a row or the statement is refused" (
+  remarks: List<(u8, Remark)>,
+  is_first_column: Bool,
+  is_from_windows: Bool,
+  is_double_spaced: Bool,
+) {
+  // A spreadsheet's blank row can have a remark's quotes too.
+  lines = "{example},,,".lines()
+  line_end = if is_from_windows { "\r\n" } else { "\n" }
+  var text = if is_from_windows { "\u{feff}" } else { "" }, first_bad_line: Int? = none
+  for at, line in lines {
+    remark = remarks.first_where(((row, _)) => Int(row) % lines.size == at)?.1
+    runs_over = remark?.runs_over == true
+    if runs_over and first_bad_line is none { first_bad_line = text.count("\n") + 1 }
+    cell = if line == ",,," and not runs_over { "" } else { remark?.text else "" }
+    text.add(if is_first_column { "{cell},{line}" } else { "{line},{cell}" })
+    text.add(line_end.repeat(if is_double_spaced { 2 } else { 1 }))
+  }
+
+  if first_bad_line is some(number) {
+    expect problem(text).starts_with("a cell that begins on line {number} runs over")
+  } else {
+    expect parse(text).calls == parse(example).calls
+  }
+}
+
 test "damaged facts are read or refused, and never crash" (position: u16, new_byte: u8?) {
   var damaged = copy example.bytes
   at = Int(position) % damaged.size
