@@ -17,6 +17,7 @@
 11. Listing a moment never changes the amount or the deadline.
 12. A voyage with no moments, if its statement is accepted, gets exactly the sheet that it got before the tool knew of them.
 13. A symbolic link to the ledger never lets a voyage be mailed twice.
+14. No row of an accepted statement is lost.
 
 ## Other rules
 - Names of ports, causes, documents, vessels and voyages are compared without case, spaces or punctuation, except that two numbers stay apart: 1/23 isn't 12/3. A number counts in any script, so ２ is 2 and Ⅱ is II. Likewise Ａ is A, and the Turkish ı and İ are i. Accents count, and so do the vowel and tone signs of scripts such as Hindi and Thai. Optional marks, such as Arabic vowels, don't.

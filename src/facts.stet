@@ -82,11 +82,25 @@ pub fn parse(text: Str) -> Facts fails Invalid {
     last csv.decode<Row>(source) returned rows and source == text and result.agrees_with(rows)
   }
 
+  if text.lines().find_where(has_cell_that_runs_over) is some(at) {
+    fail Invalid {
+      message: "a cell that begins on line {at + 1} runs over the line's end, "
+        + "so close its quote or remove the ditto mark",
+    }
+  }
+
   rows = csv.decode<Row>(text, ',', csv.RecordOptions { trim_cells: true }) catch e {
     fail Invalid { message: "{e}" }
   }
 
   gather(rows)
+}
+
+// CSV allows that in quotes, but the cell would swallow the rows below it. Some editors end a line
+// at a lone CR too.
+fn has_cell_that_runs_over(line: Str) -> Bool {
+  rows = csv.rows(line, ',') catch e { return e.kind is :unclosed_quote }
+  rows.any(cells => cells.any(cell => cell.has('\r')))
 }
 
 fn gather(rows: [Row]) -> Facts fails Invalid {
