@@ -667,6 +667,33 @@ test "a stale time sheet is reported before the ledger is looked for" with scena
   })
 }
 
+fn only_a_sheet(wanted: Str, file_name: Str) -> CommandResult {
+  stopped(
+    1,
+    "refused: documents that the time-bar clause names are missing: {wanted}. "
+      + "This tool's own time sheet doesn't count: {file_name}",
+  )
+}
+
+test "the tool's own time sheet doesn't meet the clause, but a signed scan does" with scenarios {
+  (wanted, stem) = each(
+    ("Pumping log", "pumping-log"),
+    ("Time sheet", "time-sheet"),
+    ("Demurrage time sheet", "demurrage-time-sheet"),
+  )
+  in_office(() => {
+    change_file("v/charter.json", "Pumping log", wanted)
+    write_file("v/documents/{stem}.txt", run_command("sheet v").stdout)
+    expect run_command(each("send v", "check v"), input: "y\n")
+      == only_a_sheet(wanted, "{stem}.txt")
+    expect mails() == [] and outcomes() == []
+
+    write_file("v/documents/{stem}.pdf", "%PDF-1.7\n{example_sheet}signed")
+    expect send().exit_code == 0
+    expect attempts()[0].attachments[1..].count(name => name.starts_with(stem)) == 2
+  })
+}
+
 test "a subfolder of documents isn't silently left out" with scenarios {
   in_office(() => {
     write_file("v/documents/protests/terminal.pdf", "signed")
