@@ -8,8 +8,18 @@ import ./voyage { Voyage }
 // It holds the documents themselves, so the bytes that were checked are the ones that are sent.
 pub type Dossier { pub readonly sailed: Voyage, pub readonly documents: List<Document> }
   claim @sailed.terms.time_bar.is_met_by(@documents)
+  claim needs_no_sheet(@documents, @sailed)
   claim @sailed.amount > 0
   claim has_no_stale_sheet(@documents, @sailed)
+
+// Each name in the clause is met by something other than the voyage's own time sheet.
+spec fn needs_no_sheet(documents: [Document], sailed: Voyage) -> Bool {
+  every name in sailed.terms.time_bar.documents {
+    any document in documents {
+      document.answers_to(name) and document.bytes != time_sheet.write(sailed).bytes
+    }
+  }
+}
 
 spec fn has_no_stale_sheet(documents: [Document], sailed: Voyage) -> Bool {
   every document in documents { not time_sheet.is_stale(document, sailed) }

@@ -694,6 +694,62 @@ test "the tool's own time sheet doesn't meet the clause, but a signed scan does"
   })
 }
 
+type Encoding = utf8 | utf16_le | utf16_be
+
+fn Encoding.apply(self, text: Str) -> List<u8> {
+  var bytes = List<u8>()
+  for char in "\u{feff}{text}".chars {
+    match self {
+      :utf8 => return copy text.bytes
+      :utf16_le => bytes.put_le16(u16(Int(char)))
+      :utf16_be => bytes.put_be16(u16(Int(char)))
+    }
+  }
+
+  bytes
+}
+
+table Start       | text: Str {
+  title           | ""
+  byte_order_mark | "\u{feff}"
+  blank_line      | "\n"
+}
+
+test "no sheet that the tool printed stands for a document, however old or however saved" (
+  printed_for: Trip,
+  corrections: List<Correction>,
+  encoding: Encoding,
+  start: Start,
+  is_from_windows: Bool,
+) with scenarios {
+  in_office(() => {
+    add_voyage("other")
+    change_file("other/charter.json", "12/26", printed_for.voyage)
+    sheet = start.text + run_command("sheet other").stdout
+    saved = if is_from_windows { sheet.replace("\n", "\r\n") } else { sheet }
+    write_file("v/documents/pumping-log.txt", encoding.apply(saved))
+    for correction in Correction.all {
+      if corrections.has(correction) {
+        change_file(correction.path, correction.original, correction.replacement)
+      }
+    }
+
+    expect send() == only_a_sheet("Pumping log", "pumping-log.txt") and mails() == []
+  })
+}
+
+test "somebody else's time sheet meets the clause, even as text" with scenarios {
+  text = each(
+    "TIME SHEET: Rotterdam terminal, voyage 88\n\nSigned by the master\n",
+    "Time sheet\nOwner  Fjord Tankers AS\nCharter party dated  2026-11-16\nSigned by the master\n",
+  )
+  in_office(() => {
+    change_file("v/charter.json", "Pumping log", "Time sheet")
+    write_file("v/documents/time-sheet.txt", each(Encoding.all).apply(text))
+    expect send().exit_code == 0
+  })
+}
+
 test "a subfolder of documents isn't silently left out" with scenarios {
   in_office(() => {
     write_file("v/documents/protests/terminal.pdf", "signed")

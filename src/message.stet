@@ -78,13 +78,16 @@ spec fn is_file(attached: smtp.Attachment, name: Str, bytes: [u8]) -> Bool {
   attached.name == name and attached.bytes == bytes and attached.content_id.is_empty()
 }
 
-// For each document that the time-bar clause names, the mail has a file of that name, whole.
+// For each document that the time-bar clause names, the mail has a file of that name, whole, and
+// it isn't the time sheet over again.
 pub spec fn has_required_documents(mail: smtp.Mail, papers: Dossier) -> Bool {
   every name in papers.sailed.terms.time_bar.documents {
     any document in papers.documents {
-      document.answers_to(name) and any file in mail.attachments {
-        file.name == document.name and file.bytes == document.bytes
-      }
+      document.answers_to(name)
+        and document.bytes != time_sheet.write(papers.sailed).bytes
+        and any file in mail.attachments {
+          file.name == document.name and file.bytes == document.bytes
+        }
     }
   }
 }
