@@ -18,6 +18,7 @@
 12. A voyage with no moments, if its statement is accepted, gets exactly the sheet that it got before the tool knew of them.
 13. A symbolic link to the ledger never lets a voyage be mailed twice.
 14. No row of an accepted statement is lost.
+15. The tool's own time sheet never stands for a document that the clause names.
 
 ## Other rules
 - Names of ports, causes, documents, vessels and voyages are compared without case, spaces or punctuation, except that two numbers stay apart: 1/23 isn't 12/3. A number counts in any script, so ２ is 2 and Ⅱ is II. Likewise Ａ is A, and the Turkish ı and İ are i. Accents count, and so do the vowel and tone signs of scripts such as Hindi and Thai. Optional marks, such as Arabic vowels, don't.
@@ -41,7 +42,7 @@
 - A claim is refused if it comes to less than a cent, or if the hoses are disconnected in the future.
 - An unknown field in charter.json is an error, so that a misspelled term isn't ignored.
 - A document that's needed from each port needs a name for each in the clause. A name that's listed twice is an error in charter.json. "Log" and "log.pdf" are two names, though one file meets both.
-- An empty file doesn't meet the time-bar clause, and nor does the time sheet that the tool makes.
+- An empty file doesn't meet the time-bar clause. Nor does a sheet that the tool printed for any voyage, even as UTF-16. That's a text that begins with "TIME SHEET: " and has the sheet's "Charter party dated" row. The document is reported as missing before a sheet is reported as old.
 - In documents/, hidden files, Office's lock files (`~$log.xlsx`) and editors' backups (`log.txt~`, `#log.txt#`) are skipped, and a subfolder is an error.
 - A document is taken for the time sheet by its name, compared as usual, or by its first line. That may spell the vessel and the voyage another way, follow a byte-order mark, or go on after the title and a space. A sheet for voyage 12/26 isn't one for voyage 12/2. A sheet that was only saved with other line ends is no longer exactly the present one.
 - An emptied letter or a failed editor calls the claim off. A letter that no longer states the amount is refused. The rest of the letter is the clerk's to answer for.

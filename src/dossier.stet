@@ -7,16 +7,15 @@ import ./voyage { Voyage }
 
 // It holds the documents themselves, so the bytes that were checked are the ones that are sent.
 pub type Dossier { pub readonly sailed: Voyage, pub readonly documents: List<Document> }
-  claim @sailed.terms.time_bar.is_met_by(@documents)
-  claim needs_no_sheet(@documents, @sailed)
+  claim meet_clause(@documents, @sailed)
   claim @sailed.amount > 0
   claim has_no_stale_sheet(@documents, @sailed)
 
-// Each name in the clause is met by something other than the voyage's own time sheet.
-spec fn needs_no_sheet(documents: [Document], sailed: Voyage) -> Bool {
+// Each name in the clause is met by something other than a time sheet that this tool printed.
+spec fn meet_clause(documents: [Document], sailed: Voyage) -> Bool {
   every name in sailed.terms.time_bar.documents {
     any document in documents {
-      document.answers_to(name) and document.bytes != time_sheet.write(sailed).bytes
+      document.answers_to(name) and not time_sheet.is_printed(document, time_sheet.write(sailed))
     }
   }
 }
@@ -29,18 +28,14 @@ pub fn Dossier.new(take sailed: Voyage, take documents: List<Document>) -> Dossi
   // A complete claim for money that's owed is never refused here, unless it has an old time sheet.
   claim succeeds
     == (old sailed.amount > 0
-      and (old sailed).terms.time_bar.is_met_by(old documents)
+      and meet_clause(old documents, old sailed)
       and has_no_stale_sheet(old documents, old sailed))
   claim if succeeds {
     result.sailed == old sailed and result.documents == old documents
   }
 
   if sailed.amount <= 0 { fail refused("no demurrage is due") }
-  missing = sailed.terms.time_bar.missing(documents)
-  if not missing.is_empty() {
-    fail refused("documents that the time-bar clause names are missing: {missing.join(", ")}")
-  }
-
+  check_clause(documents, sailed)
   if documents.first_where(document => time_sheet.is_stale(document, sailed)) is some(stale) {
     fail refused(
       "a time sheet in documents/ isn't the present one, so print it again or remove it: {stale.name}"
@@ -48,6 +43,25 @@ pub fn Dossier.new(take sailed: Voyage, take documents: List<Document>) -> Dossi
   }
 
   Dossier { sailed, documents }
+}
+
+fn check_clause(documents: [Document], sailed: Voyage) fails Failure {
+  claim succeeds == meet_clause(documents, sailed)
+
+  present = time_sheet.write(sailed)
+  missing = sailed.terms.time_bar.missing(
+    documents.filter(document => not time_sheet.is_printed(document, present))
+  )
+  if missing.is_empty() { return }
+
+  var reason = "documents that the time-bar clause names are missing: {missing.join(", ")}"
+  sheets = documents.filter(document => missing.any(name => document.answers_to(name)))
+  if not sheets.is_empty() {
+    file_names = sheets.map(sheet => sheet.name).join(", ")
+    reason.add(". This tool's own time sheet doesn't count: {file_names}")
+  }
+
+  fail refused(reason)
 }
 
 pub fn load(folder: Path) -> Dossier fails Failure {

@@ -9,6 +9,7 @@ import ./voyage { Voyage }
 
 pub const file_name = "demurrage-time-sheet.txt"
 const title_label = "TIME SHEET: "
+const date_label = "Charter party dated"
 const byte_order_mark = "\u{feff}"
 
 pub fn write(sailed: Voyage) -> Text {
@@ -48,6 +49,23 @@ pub fn is_stale(document: Document, sailed: Voyage) -> Bool {
     and document.bytes != write(sailed).bytes
 }
 
+// Whether this tool printed a document. It may be the present sheet, an old one or another
+// voyage's.
+pub fn is_printed(document: Document, present: Str) -> Bool {
+  claim if document.bytes == present.bytes { result }
+
+  document.bytes == present.bytes or has_heading(document.bytes)
+}
+
+// It may follow a byte-order mark or blank lines. A shell on Windows saves it as UTF-16, which has
+// a zero between letters.
+fn has_heading(bytes: [u8]) -> Bool {
+  start = bytes.find_where(byte => byte is '!'..='~') else return false
+  text = bytes[start..]
+  if text.starts_with("T\0") { return has_heading(text.filter(byte => byte != 0)) }
+  text.starts_with(title_label) and text.contains("\n{date_label}  ")
+}
+
 // The voyage may have been spelled another way when the sheet was printed, and a remark may follow
 // the title. Only whole words count, since 12/26 isn't voyage 12/2.
 fn has_title(bytes: [u8], sailed: Voyage) -> Bool {
@@ -82,7 +100,7 @@ fn heading(sailed: Voyage) -> Text {
   var rows: List<List<Text>> = [
     ["Owner", terms.owner],
     ["Charterer", terms.charterer],
-    ["Charter party dated", "{terms.dated}"],
+    [date_label, "{terms.dated}"],
     ["Notice time", format_minutes(laytime.minutes_in(terms.laytime.notice_hours))],
     ["Exceptions", if exceptions.is_empty() { "none" } else { exceptions.join(", ") }],
   ]
