@@ -145,6 +145,10 @@ pub fn unended_delay(call: PortCall, terms: Terms) -> (Event, Name, Treatment)? 
 
 // The strongest terms come first.
 fn Terms.causes(self) -> List<(Name, Treatment)> {
+  claim every name: Name {
+    (any (cause, _) in result { cause == name }) == lists_cause(self, name)
+  }
+
   excused = @pumping?.excused else []
   @exceptions.map(term => (term.cause, Treatment.excepted))
     + @half_time.map(term => (term.cause, Treatment.half_time))

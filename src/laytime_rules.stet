@@ -194,12 +194,16 @@ pub spec fn has_own_delays(call: PortCall, terms: Terms) -> Bool {
 pub spec fn has_no_unended_delay(call: PortCall, terms: Terms) -> Bool {
   every event in call.events {
     not is_named(terms, Delay { cause: event.name, from: event.at, to: event.at })
-      and (every exception in terms.exceptions { not names.has_words(event.name, exception.cause) })
-      and (every term in terms.half_time { not names.has_words(event.name, term.cause) })
-      and if terms.pumping is some(warranty) {
-        every cause in warranty.excused { not names.has_words(event.name, cause) }
+      and every cause: Name {
+        if lists_cause(terms, cause) { not names.has_words(event.name, cause) }
       }
   }
+}
+
+spec fn lists_cause(terms: Terms, cause: Name) -> Bool {
+  (any exception in terms.exceptions { exception.cause == cause })
+    or (any term in terms.half_time { term.cause == cause })
+    or (terms.pumping is some(warranty) and warranty.excused.has(cause))
 }
 
 // What a charterer would object to never happens, whatever the facts and the terms are.
