@@ -553,6 +553,84 @@ test "a moment doesn't make its call longer, so it may lie in another" {
     """
 }
 
+test "times at the furthest and oddest offsets are counted as written" {
+  terms = `{"allowed_hours": 24, "notice_hours": 6, "exceptions": []}`
+  statement = """
+    port,event,from,to
+    Whiffen Head,notice tendered,2026-12-10 06:00-03:30,
+    Whiffen Head,all fast,2026-12-10 03:30-09:30,
+    Whiffen Head,hoses connected,2026-12-10 11:30-02:30,
+    Whiffen Head,tanks inspected,2026-12-10 20:15+05:45,
+    Whiffen Head,discharge completed,2026-12-11 11:00-12:00,
+    Whiffen Head,hoses disconnected,2026-12-12 15:00+14:00,
+    """
+  expect sheet_under(terms, statement) == """
+    Exceptions           none
+
+    WHIFFEN HEAD (discharge)
+    Notice tendered         2026-12-10 06:00-03:30
+    All fast                2026-12-10 03:30-09:30
+    Discharge completed     2026-12-11 11:00-12:00
+    Hoses disconnected      2026-12-12 15:00+14:00
+    Event: hoses connected  2026-12-10 11:30-02:30
+    Event: tanks inspected  2026-12-10 20:15+05:45
+
+    From                    To                            Time  Counts as
+    2026-12-10 09:30-03:30  2026-12-11 09:30-03:30  1d 00h 00m  laytime
+    2026-12-11 09:30-03:30  2026-12-11 21:30-03:30  0d 12h 00m  demurrage
+
+    Laytime used       1d 12h 00m
+    Laytime allowed    1d 00h 00m
+    Time on demurrage  0d 12h 00m (720 min)
+    Demurrage rate     USD 25,000.00 per day
+    Demurrage due      USD 12,500.00
+
+    """
+}
+
+test "remarks, and moments that only resemble a cause, change no figure" {
+  terms = `{"allowed_hours": 24, "notice_hours": 6, "exceptions": [{"cause": "bad weather"}], `
+    + `"half_time": [{"cause": "ice"}]}`
+  statement = """
+    port,event,from,to,remarks
+    Porvoo,notice tendered,2026-12-10 06:00+02:00,,"by email, to the agent"
+    Porvoo,notice accepted,2026-12-10 07:00+02:00,,
+    Porvoo,icebreaker alongside,2026-12-10 09:00+02:00,,
+    Porvoo,weather report received,2026-12-10 10:00+02:00,,
+    Porvoo,all fast,2026-12-10 12:00+02:00,,"two 16"" arms"
+    Porvoo,ice,2026-12-11 14:00+02:00,2026-12-11 18:00+02:00,per agent
+    Porvoo,discharge completed,2026-12-11 22:00+02:00,,
+    Porvoo,hoses disconnected,2026-12-12 00:00+02:00,,
+    """
+  expect sheet_under(terms, statement) == """
+    Exceptions           bad weather
+    Half time            ice
+
+    PORVOO (discharge)
+    Notice tendered                 2026-12-10 06:00+02:00
+    All fast                        2026-12-10 12:00+02:00
+    Discharge completed             2026-12-11 22:00+02:00
+    Hoses disconnected              2026-12-12 00:00+02:00
+    Delay: ice                      2026-12-11 14:00+02:00 to 2026-12-11 18:00+02:00
+    Event: notice accepted          2026-12-10 07:00+02:00
+    Event: icebreaker alongside     2026-12-10 09:00+02:00
+    Event: weather report received  2026-12-10 10:00+02:00
+
+    From                    To                            Time  Counts as
+    2026-12-10 12:00+02:00  2026-12-11 12:00+02:00  1d 00h 00m  laytime
+    2026-12-11 12:00+02:00  2026-12-11 14:00+02:00  0d 02h 00m  demurrage
+    2026-12-11 14:00+02:00  2026-12-11 18:00+02:00  0d 04h 00m  half demurrage: ice
+    2026-12-11 18:00+02:00  2026-12-12 00:00+02:00  0d 06h 00m  demurrage
+
+    Laytime used       1d 10h 00m
+    Laytime allowed    1d 00h 00m
+    Time on demurrage  0d 10h 00m (600 min)
+    Demurrage rate     USD 25,000.00 per day
+    Demurrage due      USD 10,416.66
+
+    """
+}
+
 test "discharge commenced with a to time is listed as a delay, before the moments" {
   terms = `{"allowed_hours": 24, "notice_hours": 6, "exceptions": []}`
   statement = """
