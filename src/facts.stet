@@ -134,6 +134,9 @@ fn gather(rows: [Row]) -> Facts fails Invalid {
 
   calls.sort_by(call => call.arrival())
 
+  // Sorting only moves the calls, so each still comes from the rows.
+  prove every call in calls { call.is_backed_by(rows) }
+
   last = calls.last() else fail Invalid { message: "there are no port calls" }
   for at in 1..calls.size {
     if calls[at].arrival() < calls[at - 1].hoses_disconnected.minute {
