@@ -195,6 +195,7 @@ fn reliefs_for(delays: [Delay], causes: [(Name, Scope)]) -> List<Relief> {
   var reliefs = List<Relief>()
   for at, delay in delays {
     for (cause, scope) in causes {
+      // The earlier delays keep their reliefs.
       invariant every done in delays[..at] { has_reliefs(reliefs, done, causes) }
 
       if not delay.has_cause(cause) { continue }
@@ -228,9 +229,11 @@ fn count_call(call: PortCall, terms: Terms, edit used: Halves, edit pumped: Size
   while from < stay.to {
     invariant used == used_until(call, terms, from, carried)
     invariant used - old used <= 2 * (from - stay.from)
-    invariant every span in spans { is_marked_right(span, call, terms, carried) }
     invariant laytime_in(spans) == min(used, allowed) - min(old used, allowed)
     invariant demurrage_in(spans) == max(used, allowed) - max(old used, allowed)
+
+    // Each line so far says how its minutes count.
+    invariant every span in spans { is_marked_right(span, call, terms, carried) }
 
     span = next_span(stay, from, allowed - used)
 
