@@ -1,24 +1,16 @@
 # Notes
 
-## Open questions
-- Should a moment be refused if it spaces a cause's words differently, as "break-down commenced" does the cause "breakdown"? It is, since names are compared without spaces, and listing it would charge excepted time, against rule 4. The price is that the cause "swell" also refuses "ship's well sounded", which the clerk then has to reword.
-
 ## Rules that must always hold
-1. No claim goes out without every document that the time-bar clause names.
+1. No claim goes out without every document that the time-bar clause names, and the tool's own time sheet never stands for one of them.
 2. No claim goes out on or after the deadline counted from completed discharge.
 3. The amount claimed is the time sheet's demurrage lines, with half-demurrage lines at half, times the rate per minute, rounded down to the cent. Half minutes are kept exactly, across ports too, and only the amount is rounded.
 4. Each minute in port is charged at most once, and never while an agreed exception applies to it.
-5. A voyage that's recorded as claimed is never mailed again.
+5. No claim is mailed unless a ledger that exists shows its voyage as unclaimed. So a voyage that's recorded as claimed is never mailed again, even through a symbolic link to the ledger.
 6. The ledger records the attempt before any message is sent.
-7. No claim is mailed unless a ledger that exists shows its voyage as unclaimed.
-8. Starting a ledger never replaces or changes one that's there, even while others are working in that folder.
-9. Half time and a pumping warranty never make a claim larger than it would be with neither.
-10. A voyage with no half time, no pumping warranty and no `discharge commenced` milestone, if its statement is accepted, gets exactly the sheet that it got before the tool knew of them.
-11. Listing a moment never changes the amount or the deadline.
-12. A voyage with no moments, if its statement is accepted, gets exactly the sheet that it got before the tool knew of them.
-13. A symbolic link to the ledger never lets a voyage be mailed twice.
-14. No row of an accepted statement is lost.
-15. The tool's own time sheet never stands for a document that the clause names.
+7. Starting a ledger never replaces or changes one that's there, even while others are working in that folder.
+8. Half time and a pumping warranty never make a claim larger than it would be with neither.
+9. Listing a moment never changes the amount or the deadline.
+10. No row of an accepted statement is lost.
 
 ## Other rules
 - Names of ports, causes, documents, vessels and voyages are compared without case, spaces or punctuation, except that two numbers stay apart: 1/23 isn't 12/3. A number counts in any script, so ２ is 2 and Ⅱ is II. Likewise Ａ is A, and the Turkish ı and İ are i. Accents count, and so do the vowel and tone signs of scripts such as Hindi and Thai. Optional marks, such as Arabic vowels, don't.
@@ -31,6 +23,7 @@
 - Without a pumping warranty, `discharge commenced` is only shown. It's still an error if it's repeated, at a loading port, before all fast or after discharge completed.
 - A `discharge commenced` row with a `to` time is a delay. It doesn't stand for the milestone under a pumping warranty.
 - A moment's time isn't checked, so it may lie in another port's call, or in the future. Two rows that are alike are both listed.
+- A moment is refused even if it spaces a cause's words differently. So "breakdown" refuses "break-down commenced", and "swell" refuses "ship's well sounded".
 - Symbols, such as +, part a moment's words as punctuation does. If a moment has several causes in its name, the error gives the longest.
 - A port is spelled as in its first row that isn't a moment.
 - A port's `Pumping time` includes its slow minutes. `excused` may list a cause twice.
