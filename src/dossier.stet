@@ -1,6 +1,7 @@
 // A voyage together with its signed documents: all that a claim is made from.
 import io
 import ./failure { Failure, refused, unusable }
+import ./printed_sheet { is_printed, is_stale }
 import ./time_bar { Document }
 import ./time_sheet
 import ./voyage { Voyage }
@@ -15,13 +16,13 @@ pub type Dossier { pub readonly sailed: Voyage, pub readonly documents: List<Doc
 spec fn meet_clause(documents: [Document], sailed: Voyage) -> Bool {
   every name in sailed.terms.time_bar.documents {
     any document in documents {
-      document.answers_to(name) and not time_sheet.is_printed(document, time_sheet.write(sailed))
+      document.answers_to(name) and not is_printed(document, time_sheet.write(sailed))
     }
   }
 }
 
 spec fn has_no_stale_sheet(documents: [Document], sailed: Voyage) -> Bool {
-  every document in documents { not time_sheet.is_stale(document, sailed) }
+  every document in documents { not is_stale(document, sailed) }
 }
 
 pub fn Dossier.new(take sailed: Voyage, take documents: List<Document>) -> Dossier fails Failure {
@@ -36,7 +37,7 @@ pub fn Dossier.new(take sailed: Voyage, take documents: List<Document>) -> Dossi
 
   if sailed.amount <= 0 { fail refused("no demurrage is due") }
   check_clause(documents, sailed)
-  if documents.first_where(document => time_sheet.is_stale(document, sailed)) is some(stale) {
+  if documents.first_where(document => is_stale(document, sailed)) is some(stale) {
     fail refused(
       "a time sheet in documents/ isn't the present one, so print it again or remove it: {stale.name}"
     )
@@ -49,13 +50,15 @@ fn check_clause(documents: [Document], sailed: Voyage) fails Failure {
   claim succeeds == meet_clause(documents, sailed)
 
   present = time_sheet.write(sailed)
-  missing = sailed.terms.time_bar.missing(
-    documents.filter(document => not time_sheet.is_printed(document, present))
-  )
+  missing =
+    sailed.terms.time_bar.missing(documents.filter(document => not is_printed(document, present)))
   if missing.is_empty() { return }
 
   var reason = "documents that the time-bar clause names are missing: {missing.join(", ")}"
+
+  // Any other file with one of those names would have met the clause, so these are printed sheets.
   sheets = documents.filter(document => missing.any(name => document.answers_to(name)))
+  prove every sheet in sheets { is_printed(sheet, present) }
   if not sheets.is_empty() {
     file_names = sheets.map(sheet => sheet.name).join(", ")
     reason.add(". This tool's own time sheet doesn't count: {file_names}")

@@ -738,6 +738,14 @@ test "no sheet that the tool printed stands for a document, however old or howev
   })
 }
 
+test "a document that's only a sheet is reported before a sheet that's stale" with scenarios {
+  in_office(() => {
+    write_file("v/documents/pumping-log.txt", "\n{example_sheet.replace("12/26", "12/2")}")
+    write_file("v/documents/demurrage-time-sheet.txt", example_sheet.replace("12/26", "012-26"))
+    expect run_command("check v") == only_a_sheet("Pumping log", "pumping-log.txt")
+  })
+}
+
 test "somebody else's time sheet meets the clause, even as text" with scenarios {
   text = each(
     "TIME SHEET: Rotterdam terminal, voyage 88\n\nSigned by the master\n",

@@ -2,15 +2,14 @@
 import unicode
 import ./facts { PortCall }
 import ./laytime { Span }
-import ./names
 import ./stamp { Stamp, format_as_minutes, format_halves, format_minutes }
-import ./time_bar { Document }
 import ./voyage { Voyage }
 
 pub const file_name = "demurrage-time-sheet.txt"
-const title_label = "TIME SHEET: "
-const date_label = "Charter party dated"
-const byte_order_mark = "\u{feff}"
+
+// printed_sheet.stet knows a sheet by these, even one that an earlier release printed.
+pub const title_label = "TIME SHEET: "
+pub const date_label = "Charter party dated"
 
 pub fn write(sailed: Voyage) -> Text {
   var sections: List<Text> = [heading(sailed)]
@@ -37,50 +36,6 @@ pub fn totals(sailed: Voyage) -> Text {
     ["Demurrage rate", sailed.terms.demurrage_rate.describe()],
     ["Demurrage due", sailed.amount_text()],
   ])
-}
-
-// Whether a document would be taken for this voyage's time sheet, but isn't the present one.
-pub fn is_stale(document: Document, sailed: Voyage) -> Bool {
-  claim if document.name == file_name or result {
-    result == (document.bytes != write(sailed).bytes)
-  }
-
-  (names.key(document.name) == names.key(file_name) or has_title(document.bytes, sailed))
-    and document.bytes != write(sailed).bytes
-}
-
-// Whether this tool printed a document. It may be the present sheet, an old one or another
-// voyage's.
-pub fn is_printed(document: Document, present: Str) -> Bool {
-  claim if document.bytes == present.bytes { result }
-
-  document.bytes == present.bytes or has_heading(document.bytes)
-}
-
-// It may follow a byte-order mark or blank lines. A shell on Windows saves it as UTF-16, which has
-// a zero between letters.
-fn has_heading(bytes: [u8]) -> Bool {
-  start = bytes.find_where(byte => byte is '!'..='~') else return false
-  text = bytes[start..]
-  if text.starts_with("T\0") { return has_heading(text.filter(byte => byte != 0)) }
-  text.starts_with(title_label) and text.contains("\n{date_label}  ")
-}
-
-// The voyage may have been spelled another way when the sheet was printed, and a remark may follow
-// the title. Only whole words count, since 12/26 isn't voyage 12/2.
-fn has_title(bytes: [u8], sailed: Voyage) -> Bool {
-  text = bytes.strip_prefix(byte_order_mark) else bytes
-  rest = text.strip_prefix(title_label) else return false
-  (line, _) = rest.cut('\n')
-  wanted = names.voyage_key(sailed.terms.title())
-  var start = ""
-  for word in line.words() {
-    start.add("{word.utf8_lossy()} ")
-    found = names.voyage_key(start)
-    if found.size >= wanted.size { return found == wanted }
-  }
-
-  false
 }
 
 fn heading(sailed: Voyage) -> Text {
