@@ -81,7 +81,7 @@ pub fn Dossier.check_time(self, now: Moment) fails Failure {
   // A claim for a voyage that's over is never refused before its deadline.
   claim succeeds
     == (time_bar.is_in_time(now, @sailed.deadline)
-      and every call in @sailed.statement.calls { call.hoses_disconnected.moment() <= now })
+      and every call in @sailed.statement.calls { call.hoses_disconnected.instant() <= now })
 
   if not time_bar.is_in_time(now, @sailed.deadline) {
     fail refused("the claim has been time-barred since {@sailed.deadline}")
@@ -89,7 +89,7 @@ pub fn Dossier.check_time(self, now: Moment) fails Failure {
 
   // A mistyped year would otherwise move the deadline, and let a late claim through.
   end = @sailed.statement.end()
-  if now < end.moment() {
+  if now < end.instant() {
     fail refused("the statement of facts ends in the future, at {end}")
   }
 }

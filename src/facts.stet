@@ -8,8 +8,9 @@ pub type Operation = loading | discharge
 // A period in which something held the vessel up. The charter says whether it counts.
 pub data Delay { cause: Name, from: Stamp, to: Stamp } where from.minute <= to.minute
 
-// A moment that's no milestone, such as "pilot on board". It's only listed.
-pub data Event { name: Name, at: Stamp }
+// What the documents and errors call a moment: a row with one time that's no milestone, such as
+// "pilot on board". It's only listed. The plain name `Moment` is taken by the clock's instants.
+pub data PortMoment { name: Name, at: Stamp }
 
 pub data PortCall {
   port: Name,
@@ -20,7 +21,7 @@ pub data PortCall {
   completed: Stamp,
   hoses_disconnected: Stamp,
   delays: List<Delay>,
-  events: List<Event>,
+  moments: List<PortMoment>,
 }
   where notice_tendered.minute <= completed.minute,
     all_fast.minute <= completed.minute <= hoses_disconnected.minute,
@@ -42,12 +43,12 @@ pub spec fn are_in_order(calls: [PortCall]) -> Bool {
   }
 }
 
-pub spec fn PortCall.differs_only_in_events(self, other: PortCall) -> Bool {
-  PortCall { ..self, events: other.events } == other
+pub spec fn PortCall.differs_only_in_moments(self, other: PortCall) -> Bool {
+  PortCall { ..self, moments: other.moments } == other
 }
 
-pub spec fn differ_only_in_events(calls: [PortCall], others: [PortCall]) -> Bool {
-  calls.size == others.size and every at, call in calls { call.differs_only_in_events(others[at]) }
+pub spec fn differ_only_in_moments(calls: [PortCall], others: [PortCall]) -> Bool {
+  calls.size == others.size and every at, call in calls { call.differs_only_in_moments(others[at]) }
 }
 
 pub data Invalid { message: Text }
@@ -61,7 +62,7 @@ table Milestone       | label: Str {
   hoses_disconnected  | "hoses disconnected"
 }
 
-// A row with no `to` is a milestone or an event, and any other is a delay.
+// A row with no `to` is a milestone or a moment, and any other is a delay.
 data Row is csv.Csv { port: Name, event: Name, from: PortTime, to: PortTime? }
 
 fn Row.milestone(self) -> Milestone? {
@@ -184,23 +185,23 @@ fn port_call(rows: [Row]) -> PortCall fails Invalid {
   claim if succeeds { result.is_backed_by(rows) }
 
   port = rows[0].port
-  var times = Map<Milestone, Stamp>(), delays = List<Delay>(), events = List<Event>()
+  var times = Map<Milestone, Stamp>(), delays = List<Delay>(), moments = List<PortMoment>()
   for at, row in rows {
     invariant every done in rows[..at] {
       match done.milestone() {
         some(known) => times.get(known) == done.from
-        none if done.to is none => any event in events { done.is_event(event) }
-        none => any delay in delays { done.is_delay(delay) }
+        none if done.to is none => any moment in moments { done.gives_moment(moment) }
+        none => any delay in delays { done.gives_delay(delay) }
       }
     }
 
     invariant every known, time in times { has_milestone(rows, port, known, time) }
     invariant every delay in delays {
-      any other in rows { other.is_at(port) and other.is_delay(delay) }
+      any other in rows { other.is_at(port) and other.gives_delay(delay) }
     }
 
-    invariant every event in events {
-      any other in rows { other.is_at(port) and other.is_event(event) }
+    invariant every moment in moments {
+      any other in rows { other.is_at(port) and other.gives_moment(moment) }
     }
 
     match (row.milestone(), row.to) {
@@ -209,7 +210,7 @@ fn port_call(rows: [Row]) -> PortCall fails Invalid {
         times[known] = row.from
       }
       (some(known), some(_)) => fail invalid(port, "\"{known.label}\" can't have a \"to\" time")
-      (none, none) => events.push(Event { name: row.event, at: row.from })
+      (none, none) => moments.push(PortMoment { name: row.event, at: row.from })
       (none, some(to)) => {
         if to.minute < row.from.minute {
           fail invalid(port, "\"{row.event}\" ends before it begins")
@@ -253,7 +254,7 @@ fn port_call(rows: [Row]) -> PortCall fails Invalid {
   }
 
   delays.sort_by(delay => delay.from.minute)
-  events.sort_by(event => event.at.minute)
+  moments.sort_by(moment => moment.at.minute)
   PortCall {
     port,
     operation,
@@ -263,7 +264,7 @@ fn port_call(rows: [Row]) -> PortCall fails Invalid {
     completed,
     hoses_disconnected,
     delays,
-    events,
+    moments,
   }
 }
 
@@ -273,7 +274,7 @@ fn time_of(times: Map<Milestone, Stamp>, milestone: Milestone, port: Str) -> Sta
 
 fn invalid(port: Str, problem: Str) -> Invalid { Invalid { message: "{port}: {problem}" } }
 
-// No row is lost, and no time, delay or event is made up or taken from another port.
+// No row is lost, and no time, delay or moment is made up or taken from another port.
 spec fn Facts.agrees_with(self, rows: [Row]) -> Bool {
   (every row in rows {
     any call in @calls { row.is_at(call.port) and call.records(row) }
@@ -288,8 +289,8 @@ spec fn PortCall.records(self, row: Row) -> Bool {
     some(:discharge_commenced) => @discharge_commenced == row.from
     some(:discharge_completed) => @operation is :discharge and @completed == row.from
     some(:hoses_disconnected) => @hoses_disconnected == row.from
-    none if row.to is none => any event in @events { row.is_event(event) }
-    none => any delay in @delays { row.is_delay(delay) }
+    none if row.to is none => any moment in @moments { row.gives_moment(moment) }
+    none => any delay in @delays { row.gives_delay(delay) }
   }
 }
 
@@ -308,10 +309,10 @@ spec fn PortCall.is_backed_by(self, rows: [Row]) -> Bool {
     and has_milestone(rows, @port, completion, @completed)
     and has_milestone(rows, @port, :hoses_disconnected, @hoses_disconnected)
     and every delay in @delays {
-      any row in rows { row.is_at(@port) and row.is_delay(delay) }
+      any row in rows { row.is_at(@port) and row.gives_delay(delay) }
     }
-    and every event in @events {
-      any row in rows { row.is_at(@port) and row.is_event(event) }
+    and every moment in @moments {
+      any row in rows { row.is_at(@port) and row.gives_moment(moment) }
     }
 }
 
@@ -326,10 +327,10 @@ spec fn has_milestone(rows: [Row], port: Str, milestone: Milestone, time: Stamp)
   }
 }
 
-spec fn Row.is_delay(self, delay: Delay) -> Bool {
+spec fn Row.gives_delay(self, delay: Delay) -> Bool {
   @event == delay.cause and @from == delay.from and @to == delay.to
 }
 
-spec fn Row.is_event(self, event: Event) -> Bool {
-  @milestone() is none and @event == event.name and @from == event.at and @to is none
+spec fn Row.gives_moment(self, moment: PortMoment) -> Bool {
+  @milestone() is none and @event == moment.name and @from == moment.at and @to is none
 }

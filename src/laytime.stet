@@ -2,7 +2,7 @@
 part laytime_rules, pumping
 
 import json { Json }
-import ./facts { Delay, Event, Facts, PortCall }
+import ./facts { Delay, Facts, PortCall, PortMoment }
 import ./names { Name }
 import ./stamp { Halves, Minute }
 
@@ -126,18 +126,18 @@ pub fn stray_delay(call: PortCall, terms: Terms) -> (Delay, Treatment)? {
   none
 }
 
-// Finds an event that has a cause in its name, and that cause. It's probably one end of a delay,
+// Finds a moment that has a cause in its name, and that cause. It's probably one end of a delay,
 // and if it were only listed, the time that the delay should have covered would be miscounted.
-pub fn unended_delay(call: PortCall, terms: Terms) -> (Event, Name, Treatment)? {
-  claim (result is none) == has_no_unended_delay(call, terms)
+pub fn moment_naming_cause(call: PortCall, terms: Terms) -> (PortMoment, Name, Treatment)? {
+  claim (result is none) == no_moment_names_a_cause(call, terms)
 
   causes = terms.causes()
-  for event in call.events {
-    named = causes.filter(((cause, _)) => names.has_words(event.name, cause))
+  for moment in call.moments {
+    named = causes.filter(((cause, _)) => names.has_words(moment.name, cause))
 
     // "Ice breaking ceased" is about ice breaking, even if ice is a cause too.
     (cause, treatment) = named.max_by(((cause, _)) => names.key(cause).size) else continue
-    return (event, cause, treatment)
+    return (moment, cause, treatment)
   }
 
   none

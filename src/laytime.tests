@@ -113,7 +113,7 @@ test "a moment is caught just if it has a cause's words, together and in order" 
   }
 
   call = facts.parse("{example}Rotterdam,\"{name}\",2026-12-26 14:00+01:00,\n").calls[1]
-  expect (unended_delay(call, agreed) is not none)
+  expect (moment_naming_cause(call, agreed) is not none)
     == any at in 0..words.size { words[at..].starts_with(cause) }
 }
 
@@ -126,5 +126,5 @@ test "of the causes in a moment's name, the longest is reported, under its stron
   }
 
   call = facts.parse("{example}Rotterdam,ice breaking ceased,2026-12-26 14:00+01:00,\n").calls[1]
-  expect unended_delay(call, agreed) is some((_, "ice breaking", :half_time))
+  expect moment_naming_cause(call, agreed) is some((_, "ice breaking", :half_time))
 }

@@ -189,14 +189,15 @@ pub spec fn has_own_delays(call: PortCall, terms: Terms) -> Bool {
   }
 }
 
-// No row that is such a cause, or has one among its words, was taken for an event, and so left out
-// of the count.
-pub spec fn has_no_unended_delay(call: PortCall, terms: Terms) -> Bool {
-  every event in call.events {
-    not is_named(terms, Delay { cause: event.name, from: event.at, to: event.at })
-      and every cause: Name {
-        if lists_cause(terms, cause) { not names.has_words(event.name, cause) }
+// No row that is a cause, or has one among its words, was taken for a moment, and so left out of
+// the count. The first is said apart, so that it holds even if the search for words is wrong.
+pub spec fn no_moment_names_a_cause(call: PortCall, terms: Terms) -> Bool {
+  every moment in call.moments {
+    every cause: Name {
+      if lists_cause(terms, cause) {
+        names.key(moment.name) != names.key(cause) and not names.has_words(moment.name, cause)
       }
+    }
   }
 }
 
@@ -291,15 +292,15 @@ pub proof fn relief_never_adds_time(calls: [PortCall], terms: Terms, plain: Term
   }
 }
 
-pub proof fn events_take_no_time(calls: [PortCall], others: [PortCall], terms: Terms) {
-  require facts.differ_only_in_events(calls, others)
+pub proof fn moments_take_no_time(calls: [PortCall], others: [PortCall], terms: Terms) {
+  require facts.differ_only_in_moments(calls, others)
   claim used_in(calls, terms) == used_in(others, terms)
   claim pumped_in(calls, terms) == pumped_in(others, terms)
   decreases calls.size
 
   if calls.last() is some(last) {
     at = calls.size - 1
-    events_take_no_time(calls[..at], others[..at], terms)
+    moments_take_no_time(calls[..at], others[..at], terms)
   }
 }
 

@@ -27,7 +27,7 @@ fn add_voyage(folder: Str) {
   for (name, bytes) in example_documents { write_file("{folder}/documents/{name}", bytes) }
 }
 
-fn moment(text: Str) -> Moment { time.parse(text) else panic("that's a time") }
+fn instant(text: Str) -> Moment { time.parse(text) else panic("that's a time") }
 
 fn set_clock(to: Moment) { move_clock(to - Moment.from_ms(checkpoint().at)) }
 
@@ -67,7 +67,7 @@ fn in_office(more_settings: [Str] = [], scene: fn()) {
     files: [("books/ledger.json", empty_ledger), ("/tmp/.keep", "")],
     other_programs: _ => editor(),
     () => {
-      set_clock(moment("2027-01-07T09:00:00Z"))
+      set_clock(instant("2027-01-07T09:00:00Z"))
       add_voyage("v")
       scene()
     },
@@ -128,7 +128,7 @@ test "a moment in the future neither holds a claim up nor moves its deadline" wi
     write_file("v/facts.csv", "{example_facts}Rotterdam,sailed,2027-12-27 18:00+01:00,\n")
     expect checked.exit_code == 0 and run_command("check v") == checked
 
-    set_clock(moment(deadline))
+    set_clock(instant(deadline))
     expect send()
       == stopped(1, "refused: the claim has been time-barred since 2027-03-27 14:00+01:00")
   })
@@ -168,7 +168,7 @@ test "spans don't let a claim go out after its deadline" with scenarios {
   in_office(() => {
     change_file("v/facts.csv", "12-27 14:00+01:00", "12-27 13:30-14:00")
     change_file("v/facts.csv", "12-27 15:08+01:00", "12-27 14:30-15:08")
-    set_clock(moment(deadline))
+    set_clock(instant(deadline))
     expect send() == wrong_offset(13) and mails() == []
   })
 }
@@ -465,12 +465,12 @@ test "a voyage whose figures are too large is reported" with scenarios {
 
 test "check passes a claim until its deadline" with scenarios {
   in_office(() => {
-    set_clock(moment(deadline) - 1s)
+    set_clock(instant(deadline) - 1s)
     expect run_command("check v") == CommandResult {
       stdout: "MT Nordic Star, voyage 12/26: USD 32,170.13 can be claimed before 2027-03-27 14:00+01:00\n",
     }
 
-    set_clock(moment(deadline))
+    set_clock(instant(deadline))
     expect run_command("check v")
       == stopped(1, "refused: the claim has been time-barred since 2027-03-27 14:00+01:00")
   })
@@ -767,7 +767,7 @@ test "a subfolder of documents isn't silently left out" with scenarios {
 
 test "there's no claim for nothing, or for a voyage that isn't over" with scenarios {
   in_office(() => {
-    set_clock(moment("2026-12-27T14:07:00Z"))
+    set_clock(instant("2026-12-27T14:07:00Z"))
     expect run_command("check v")
       == stopped(1, "refused: the statement of facts ends in the future, at 2026-12-27 15:08+01:00")
     change_file("v/charter.json", "72", "120")
@@ -1013,7 +1013,7 @@ test "the attempt is written and synced before the message data goes out" with s
 test "a claim that's late, incomplete or can't be recorded never reaches the relay" with scenarios {
   in_office(() => {
     obstacle = each("late", "incomplete", "disk full")
-    if obstacle == "late" { set_clock(moment(deadline)) }
+    if obstacle == "late" { set_clock(instant(deadline)) }
     if obstacle == "incomplete" { remove_file("v/documents/pumping-log.txt") }
     if obstacle == "disk full" { set_disk_fault(:full) }
 
@@ -1028,7 +1028,7 @@ test "a mail is withheld if the deadline passes after its attempt is recorded" w
     set_disk_fault(:slow(2s))  // This holds the command up just after the attempt is written.
     sending = start_command("send v", piped_input: "y\n")
     expect becomes_true(1m, () => outcomes() == [:unconfirmed])
-    set_clock(moment(deadline))
+    set_clock(instant(deadline))
 
     expect sending.wait_for_exit(1m) == 1
     expect sending.stderr().ends_with("passed while the mail was going out, so it was withheld\n")
@@ -1346,7 +1346,7 @@ test "the commands agree with a plain list of attempts" (actions: Actions) with 
           if was_lost { model.clear() }
         }
         :reach_deadline => {
-          set_clock(moment(deadline))
+          set_clock(instant(deadline))
           is_late = true
         }
         :lose_power => power_loss()
@@ -1364,7 +1364,7 @@ test "the commands agree with a plain list of attempts" (actions: Actions) with 
 test "a relay that only prints mail is refused" with scenarios {
   settings: [Str] = ["DEMURRAGE_LEDGER=v", "DEMURRAGE_FROM=clerk@fjord.example", "SMTP=log"]
   scenarios.run(main, autostart: false, settings: settings, () => {
-    set_clock(moment("2027-01-07T09:00:00Z"))
+    set_clock(instant("2027-01-07T09:00:00Z"))
     add_voyage("v")
     write_file("v/ledger.json", empty_ledger)
     ran = send()
@@ -1432,7 +1432,7 @@ test "an edit that stops the claim isn't lost" with scenarios {
     (Edit { original: "Yours", replacement: "Ours", minutes: 11 }, "has been time-barred"),
   )
   in_office(() => {
-    set_clock(moment(deadline) - 10m)
+    set_clock(instant(deadline) - 10m)
     plan_edit(planned)
     ran = send()
     expect ran.exit_code == 1 and ran.stderr.contains(reason)

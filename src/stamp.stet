@@ -13,7 +13,7 @@ pub data Stamp { minute: Minute, offset: time.Offset }
 
 pub Stamp is Shown {
   fn text(self) -> Text {
-    zone.Offset { seconds: @offset * 60, name: "" }.format("%Y-%m-%d %H:%M%:z", @moment())
+    zone.Offset { seconds: @offset * 60, name: "" }.format("%Y-%m-%d %H:%M%:z", @instant())
   }
 }
 
@@ -38,7 +38,7 @@ fn is_port_offset(minutes: time.Offset) -> Bool {
     and (minutes >= 0 or minutes % 60 == 0 or minutes is -150 | -210 | -570)
 }
 
-pub fn Stamp.moment(self) -> Moment { Moment.from_seconds(@minute * 60) }
+pub fn Stamp.instant(self) -> Moment { Moment.from_seconds(@minute * 60) }
 
 // As in "1d 02h 05m".
 pub fn format_minutes(minutes: Int, fraction: Str = "") -> Text {

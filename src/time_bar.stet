@@ -25,7 +25,7 @@ pub fn Clause.deadline(self, discharge_completed: Stamp) -> Stamp? {
 pub fn is_in_time(now: Moment, deadline: Stamp) -> Bool {
   claim result == (now.micros() < deadline.minute * 60_000_000)
 
-  now < deadline.moment()
+  now < deadline.instant()
 }
 
 // Returns the names in the clause that none of the documents answers to.

@@ -7,7 +7,7 @@ test "the deadline is whole days after discharge, and is itself too late" {
     else panic("it's in range")
   expect "{deadline}" == "2028-03-26 14:00+01:00"  // 2028 is a leap year.
 
-  in_utc = at("2028-03-26 13:00Z").moment()
+  in_utc = at("2028-03-26 13:00Z").instant()
   expect is_in_time(in_utc - 1us, deadline)
   expect not is_in_time(in_utc + each(0us, 1us, 24h), deadline)
 }

@@ -91,7 +91,7 @@ fn facts_of(call: PortCall, pumping_minutes: Size?) -> Text {
     rows.push(["Delay: {delay.cause}", "{delay.from} to {delay.to}"])
   }
 
-  for event in call.events { rows.push(["Event: {event.name}", "{event.at}"]) }
+  for moment in call.moments { rows.push(["Event: {moment.name}", "{moment.at}"]) }
 
   "{unicode.upper(call.port)} ({call.operation.name})\n{columns(rows)}"
 }

@@ -791,20 +791,20 @@ test "the lines and the amount are those of a count of one minute at a time" (
 }
 
 // A moment, and the row of the statement that it's typed before.
-data Remark { is_at_first_port: Bool, minute: u8, before_row: Small }
+data TypedMoment { is_at_first_port: Bool, minute: u8, before_row: Small }
 
 test "moments add their own rows to a sheet, and change nothing else" (
   first: Visit,
   second: Visit,
   thirds: Small,
-  remarks: List<Remark>,
+  moments: List<TypedMoment>,
 ) {
   plain = "{first.rows_with_commenced("A", 0)}{second.rows_with_commenced("B", 100)}"
   var rows = plain.lines().map(row => Text(row))
-  for number, remark in remarks {
-    port = if remark.is_at_first_port { "(a)" } else { "(b)" }
-    at = Stamp { minute: Int(remark.minute) / 10 * 10 - 30, offset: number % 5 * 60 }
-    rows.insert(remark.before_row % (rows.size + 1), "{port},moment {number},{at},")
+  for number, moment in moments {
+    port = if moment.is_at_first_port { "(a)" } else { "(b)" }
+    at = Stamp { minute: Int(moment.minute) / 10 * 10 - 30, offset: number % 5 * 60 }
+    rows.insert(moment.before_row % (rows.size + 1), "{port},moment {number},{at},")
   }
 
   terms = model_terms

@@ -36,12 +36,12 @@ pub proof fn relief_never_raises_a_claim(sailed: Voyage, plain: Voyage) {
 }
 
 // Listing a moment never changes the amount or the deadline.
-pub proof fn events_never_change_a_claim(sailed: Voyage, plain: Voyage) {
+pub proof fn moments_never_change_a_claim(sailed: Voyage, plain: Voyage) {
   require plain.terms == sailed.terms
-  require facts.differ_only_in_events(sailed.statement.calls, plain.statement.calls)
+  require facts.differ_only_in_moments(sailed.statement.calls, plain.statement.calls)
   claim sailed.amount == plain.amount and sailed.deadline.minute == plain.deadline.minute
 
-  laytime.events_take_no_time(sailed.statement.calls, plain.statement.calls, sailed.terms.laytime)
+  laytime.moments_take_no_time(sailed.statement.calls, plain.statement.calls, sailed.terms.laytime)
 }
 
 pub fn Voyage.new(take terms: Charter, take statement: Facts) -> Voyage fails Failure {
@@ -66,7 +66,7 @@ pub fn load(folder: Path) -> Voyage fails Failure {
 
   claim if succeeds {
     every call in result.statement.calls {
-      laytime.has_no_unended_delay(call, result.terms.laytime)
+      laytime.no_moment_names_a_cause(call, result.terms.laytime)
     }
   }
 
@@ -105,9 +105,9 @@ pub fn load(folder: Path) -> Voyage fails Failure {
       )
     }
 
-    if laytime.unended_delay(call, terms.laytime) is some((event, cause, treatment)) {
+    if laytime.moment_naming_cause(call, terms.laytime) is some((moment, cause, treatment)) {
       fail unusable(
-        "{facts_path.display()}: {call.port}: the moment \"{event.name}\" at {event.at} "
+        "{facts_path.display()}: {call.port}: the moment \"{moment.name}\" at {moment.at} "
           + "names a cause that {treatment.description}, "
           + "so enter one delay called \"{cause}\" in its place, with a \"to\" time"
       )
