@@ -128,3 +128,12 @@ test "of the causes in a moment's name, the longest is reported, under its stron
   call = facts.parse("{example}Rotterdam,ice breaking ceased,2026-12-26 14:00+01:00,\n").calls[1]
   expect moment_naming_cause(call, agreed) is some((_, "ice breaking", :half_time))
 }
+
+test "a stray delay is reported under the strongest term that names its cause" {
+  call = facts.parse("{example}Rotterdam,ice,2026-11-01 10:00Z,2026-11-01 11:00Z\n").calls[1]
+  excused = Terms { ..terms(72), pumping: Warranty { hours: 24, excused: ["ice"] } }
+  halved = Terms { ..excused, half_time: [HalfTime { cause: "Ice" }] }
+  excepted = Terms { ..halved, exceptions: [Exception { cause: "ICE" }] }
+  expect [excepted, halved, excused, terms(72)].map(agreed => stray_delay(call, agreed)?.1)
+    == [:excepted, :half_time, :excused, none]
+}

@@ -415,6 +415,56 @@ test "a half-time or excused cause needs its end, but only under those terms" wi
   })
 }
 
+test "a cause is found in a moment's name however it's spaced" with scenarios {
+  (name, cause) = each(
+    ("break-down commenced", "breakdown"),
+    ("ship's well sounded", "swell"),
+    ("ice breaking ceased", "Ice-Breaking"),
+  )
+  at = "2026-12-26 14:00+01:00"
+  in_office(() => {
+    add_terms("\"half_time\": [\{\"cause\": \"{cause}\"}]")
+    change_file("v/charter.json", "bad weather", "ice")
+    write_file("v/facts.csv", "{example_facts}Rotterdam,{name},{at},\n")
+    expect run_command("sheet v")
+      == moment_for_delay("Rotterdam", name, at, cause, "counts as half time")
+  })
+}
+
+test "of several errors in a folder, the first in this order is reported" with scenarios {
+  in_office(() => {
+    change_file("v/charter.json", "25000", "-25000")
+    change_file("v/charter.json", `"Pumping log"`, `"Pumping log", "PUMPING LOG"`)
+    add_terms(`"half_time": [{"cause": "fog"}, {"cause": "FOG"}], "pumping": {"hours": 24}`)
+    write_file(
+      "v/facts.csv",
+      example_facts + """
+        Rotterdam,fog,2026-11-02 10:00Z,2026-11-02 11:00Z
+        Rotterdam,fog lifted,2026-12-26 10:00Z,
+        Ras Tanura,fog,2026-11-01 10:00Z,2026-11-01 11:00Z
+        Rotterdam,All Fast,2026-12-26 10:00Z,
+        """,
+    )
+
+    // Each is mended once it has been reported.
+    for (file, problem, original, replacement) in [
+      ("charter.json", `"demurrage_rate.amount"`, "-25000", "25000"),
+      ("charter.json", "the time-bar clause lists", `, "PUMPING LOG"`, ""),
+      ("charter.json", "half_time lists", "FOG", "swell"),
+      ("facts.csv", `Rotterdam: "all fast" is there twice`, "All Fast", "anchored"),
+      ("facts.csv", `Ras Tanura: "fog" from`, "Tanura,fog", "Tanura,rain"),
+      ("facts.csv", "Rotterdam: the pumping warranty", "to\n", "to\n{commenced_row}"),
+      ("facts.csv", `Rotterdam: the moment "fog lifted"`, "fog lifted", "pilot on board"),
+      ("facts.csv", `Rotterdam: "fog" from`, "fog", "rain"),
+    ] {
+      expect run_command("sheet v").stderr.starts_with("demurrage: v/{file}: {problem}")
+      change_file("v/{file}", original, replacement)
+    }
+
+    expect run_command("sheet v").exit_code == 0
+  })
+}
+
 test "exceptions that only touch their call are listed, and stop no time" with scenarios {
   facts = """
     port,event,from,to
