@@ -1,12 +1,12 @@
 // Counts the time that a voyage used in port, under the charter's laytime terms.
-part laytime_rules, pumping
+part causes, laytime_rules, pumping
 
 import json { Json }
-import ./facts { Delay, Facts, PortCall, PortMoment }
+import ./facts { Delay, Facts, PortCall }
 import ./names { Name }
 import ./stamp { Halves, Minute }
 
-type Hundredths = Decimal(2)
+pub type Hundredths = Decimal(2)
 
 pub type Hours = Hundredths
   where it >= 0 and it.units % 5 == 0, "must be 0 or more hours that come to whole minutes"
@@ -24,13 +24,6 @@ pub data Terms is Json {
   exceptions: List<Exception>,
   half_time: List<HalfTime> = [],
   pumping: Warranty?,
-}
-
-// What the terms can say of a delay's cause.
-pub table Treatment | description: Str {
-  excepted          | "is an agreed exception"
-  half_time         | "counts as half time"
-  excused           | "is excused under the pumping warranty"
 }
 
 // When an exception, a half-time term or the pumping warranty applies.
@@ -98,61 +91,6 @@ pub fn minutes_in(hours: Hours) -> Int {
   claim result * 100 == hours.units * 60
 
   hours.units / 5 * 3
-}
-
-pub fn Terms.half_time_causes(self) -> List<Name> { @half_time.map(term => term.cause) }
-
-// If several terms name the delay's cause, it's the strongest one's.
-fn Terms.treatment(self, delay: Delay) -> Treatment? {
-  claim (result is not none) == is_named(self, delay)
-
-  if @exceptions.any(term => delay.has_cause(term.cause)) { return :excepted }
-  if @half_time.any(term => delay.has_cause(term.cause)) { return :half_time }
-  warranty = try @pumping
-  if warranty.excused.any(cause => delay.has_cause(cause)) { :excused } else { none }
-}
-
-// Finds a delay that the terms name, but that doesn't even touch its call. It was probably typed
-// with the wrong port or date, and the time that it should have covered would be miscounted.
-pub fn stray_delay(call: PortCall, terms: Terms) -> (Delay, Treatment)? {
-  claim (result is none) == has_own_delays(call, terms)
-
-  for delay in call.delays {
-    if delay.to.minute < call.arrival() or delay.from.minute > call.hoses_disconnected.minute {
-      if terms.treatment(delay) is some(treatment) { return (delay, treatment) }
-    }
-  }
-
-  none
-}
-
-// Finds a moment that has a cause in its name, and that cause. It's probably one end of a delay,
-// and if it were only listed, the time that the delay should have covered would be miscounted.
-pub fn moment_naming_cause(call: PortCall, terms: Terms) -> (PortMoment, Name, Treatment)? {
-  claim (result is none) == no_moment_names_a_cause(call, terms)
-
-  causes = terms.causes()
-  for moment in call.moments {
-    named = causes.filter(((cause, _)) => names.has_words(moment.name, cause))
-
-    // "Ice breaking ceased" is about ice breaking, even if ice is a cause too.
-    (cause, treatment) = named.max_by(((cause, _)) => names.key(cause).size) else continue
-    return (moment, cause, treatment)
-  }
-
-  none
-}
-
-// The strongest terms come first.
-fn Terms.causes(self) -> List<(Name, Treatment)> {
-  claim every name: Name {
-    (any (cause, _) in result { cause == name }) == lists_cause(self, name)
-  }
-
-  excused = @pumping?.excused else []
-  @exceptions.map(term => (term.cause, Treatment.excepted))
-    + @half_time.map(term => (term.cause, Treatment.half_time))
-    + excused.map(cause => (cause, Treatment.excused))
 }
 
 // Time runs from the end of the notice time or from all fast, whichever is first, until the hoses

@@ -57,8 +57,11 @@ fn pumping_periods(call: PortCall, terms: Terms) -> List<Period> {
   }
 
   commenced = call.discharge_commenced else return []
+  causes = terms.causes()
   stops = call.delays
-    .filter(delay => delay.from.minute < delay.to.minute and terms.treatment(delay) is not none)
+    .filter(
+      delay => delay.from.minute < delay.to.minute and treatment_of(delay, causes) is not none
+    )
     .sorted_by(delay => delay.from.minute)
 
   var periods = List<Period>(), from = commenced.minute

@@ -2,6 +2,7 @@
 import io
 import json
 import ./charter { Charter }
+import ./checks
 import ./facts { Facts }
 import ./failure { Failure, unusable }
 import ./laytime { Tally }
@@ -57,6 +58,9 @@ pub fn Voyage.new(take terms: Charter, take statement: Facts) -> Voyage fails Fa
   Voyage { terms, statement, tally, amount, deadline }
 }
 
+// As in "USD 12,500.00".
+pub fn Voyage.amount_text(self) -> Text { money.format(@amount, @terms.demurrage_rate.currency) }
+
 pub fn load(folder: Path) -> Voyage fails Failure {
   claim if succeeds { result.terms.time_bar.lists_each_once() }
   claim if succeeds { names.are_distinct(result.terms.laytime.half_time_causes()) }
@@ -76,56 +80,37 @@ pub fn load(folder: Path) -> Voyage fails Failure {
     }
   }
 
-  terms_path: Path = "{folder}/charter.json"
-  terms = json.decode_strict<Charter>(read_text(terms_path)) catch json.Error(e) {
-    fail unusable("{terms_path.display()}: {e}")
-  }
-
-  if terms.time_bar.repeated_name() is some(name) {
-    fail unusable(
-      "{terms_path.display()}: the time-bar clause lists \"{name}\" twice, "
-        + "so give each document its own name"
-    )
-  }
-
-  if names.first_repeated(terms.laytime.half_time_causes()) is some(cause) {
-    fail unusable("{terms_path.display()}: half_time lists \"{cause}\" twice")
-  }
-
-  facts_path: Path = "{folder}/facts.csv"
-  statement = facts.parse(read_text(facts_path)) catch facts.Invalid(e) {
-    fail unusable("{facts_path.display()}: {e.message}")
-  }
-
-  for call in statement.calls {
-    if terms.laytime.warrants_pumping_at(call) and call.discharge_commenced is none {
-      fail unusable(
-        "{facts_path.display()}: {call.port}: the pumping warranty needs a row for "
-          + "\"discharge commenced\", with no \"to\" time"
-      )
-    }
-
-    if laytime.moment_naming_cause(call, terms.laytime) is some((moment, cause, treatment)) {
-      fail unusable(
-        "{facts_path.display()}: {call.port}: the moment \"{moment.name}\" at {moment.at} "
-          + "names a cause that {treatment.description}, "
-          + "so enter one delay called \"{cause}\" in its place, with a \"to\" time"
-      )
-    }
-
-    (delay, treatment) = laytime.stray_delay(call, terms.laytime) else continue
-    fail unusable(
-      "{facts_path.display()}: {call.port}: \"{delay.cause}\" from {delay.from} "
-        + "{treatment.description}, but is outside this port call, so check its port and times"
-    )
-  }
-
+  terms = read_charter("{folder}/charter.json")
+  statement = read_statement("{folder}/facts.csv", terms.laytime)
   Voyage.new(terms, statement)
 }
 
-// As in "USD 12,500.00".
-pub fn Voyage.amount_text(self) -> Text { money.format(@amount, @terms.demurrage_rate.currency) }
+fn read_charter(path: Path) -> Charter fails Failure {
+  terms = json.decode_strict<Charter>(read_text(path)) catch json.Error(e) {
+    fail wrong_in(path, "{e}")
+  }
+
+  if checks.charter_problem(terms) is some(problem) { fail wrong_in(path, problem) }
+  terms
+}
+
+fn read_statement(path: Path, terms: laytime.Terms) -> Facts fails Failure {
+  claim if succeeds {
+    every call in result.calls { checks.suits_terms(call, terms) }
+  }
+
+  statement = facts.parse(read_text(path)) catch facts.Invalid(e) { fail wrong_in(path, e.message) }
+  for call in statement.calls {
+    if checks.call_problem(call, terms) is some(problem) {
+      fail wrong_in(path, "{call.port}: {problem}")
+    }
+  }
+
+  statement
+}
 
 fn read_text(path: Path) -> Text fails Failure {
   io.read_text(path) catch e { fail unusable("{e.unquoted()}") }
 }
+
+fn wrong_in(path: Path, problem: Str) -> Failure { unusable("{path.display()}: {problem}") }
