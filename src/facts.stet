@@ -62,19 +62,34 @@ table Milestone       | label: Str {
   hoses_disconnected  | "hoses disconnected"
 }
 
-// A row with no `to` is a milestone or a moment, and any other is a delay.
-data Row is csv.Csv { port: Name, event: Name, from: PortTime, to: PortTime? }
+// These are worked out once, since every row's name is compared with them.
+const milestone_keys: List<(Milestone, Text)> =
+  Milestone.all.map(milestone => (milestone, names.key(milestone.label)))
 
-fn Row.milestone(self) -> Milestone? {
-  event = names.key(@event)
-  milestone = try Milestone.all.first_where(known => names.key(known.label) == event)
-
-  // Older statements could only give this as a delay, and their time sheets mustn't change.
-  if milestone is :discharge_commenced and @to is not none { return none }
-  milestone
+fn milestone_named(name: Str) -> Milestone? {
+  wanted = names.key(name)
+  milestone_keys.first_where(((_, key)) => key == wanted)?.0
 }
 
-fn Row.is_moment(self) -> Bool { @to is none and @milestone() is none }
+data Row is csv.Csv { port: Name, event: Name, from: PortTime, to: PortTime? }
+
+type RowKind =
+  | milestone(Milestone)
+  | moment
+  | delay(to: Stamp)
+  | milestone_with_end(Milestone)  // This is an error.
+
+fn Row.kind(self) -> RowKind {
+  match (milestone_named(@event), @to) {
+    (some(milestone), none) => :milestone(milestone)
+    (none, none) => :moment
+
+    // Older statements could only give discharge commenced as a delay, and their time sheets
+    // mustn't change.
+    (none | some(:discharge_commenced), some(to)) => :delay(to)
+    (some(milestone), some(_)) => :milestone_with_end(milestone)
+  }
+}
 
 fn Row.is_at(self, port: Str) -> Bool { names.key(@port) == names.key(port) }
 
@@ -109,7 +124,8 @@ fn gather(rows: [Row]) -> Facts fails Invalid {
 
   // A port's first row gives its spelling, and orders calls that begin together. Moments go last,
   // so that they decide neither.
-  ordered = rows.filter(row => not row.is_moment()) + rows.filter(row => row.is_moment())
+  ordered =
+    rows.filter(row => row.kind() is not :moment) + rows.filter(row => row.kind() is :moment)
   prove every row in ordered { rows.has(row) }
   prove every row in rows { ordered.has(row) }
 
@@ -204,20 +220,20 @@ fn port_call(rows: [Row]) -> PortCall fails Invalid {
       any other in rows { other.is_at(port) and other.gives_moment(moment) }
     }
 
-    match (row.milestone(), row.to) {
-      (some(known), none) => {
+    match row.kind() {
+      :milestone(known) => {
         if times.has(known) { fail invalid(port, "\"{known.label}\" is there twice") }
         times[known] = row.from
       }
-      (some(known), some(_)) => fail invalid(port, "\"{known.label}\" can't have a \"to\" time")
-      (none, none) => moments.push(PortMoment { name: row.event, at: row.from })
-      (none, some(to)) => {
+      :moment => moments.push(PortMoment { name: row.event, at: row.from })
+      :delay(to) => {
         if to.minute < row.from.minute {
           fail invalid(port, "\"{row.event}\" ends before it begins")
         }
 
         delays.push(Delay { cause: row.event, from: row.from, to })
       }
+      :milestone_with_end(known) => fail invalid(port, "\"{known.label}\" can't have a \"to\" time")
     }
   }
 
@@ -279,6 +295,12 @@ spec fn Facts.agrees_with(self, rows: [Row]) -> Bool {
   (every row in rows {
     any call in @calls { row.is_at(call.port) and call.records(row) }
   }) and every call in @calls { call.is_backed_by(rows) }
+}
+
+// The milestone that a row stands for. The claims ask this, and not `Row.kind`, which they check.
+spec fn Row.milestone(self) -> Milestone? {
+  named = milestone_named(@event)
+  if named is some(:discharge_commenced) and @to is not none { none } else { named }
 }
 
 spec fn PortCall.records(self, row: Row) -> Bool {
