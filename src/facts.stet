@@ -201,6 +201,28 @@ fn port_call(rows: [Row]) -> PortCall fails Invalid {
   claim if succeeds { result.is_backed_by(rows) }
 
   port = rows[0].port
+  Entries { times, delays, moments } = take sort_out(rows, port)
+  milestones = find_milestones(times, port)
+  milestones.check_order(port)
+  PortCall {
+    port,
+    operation: milestones.operation,
+    notice_tendered: milestones.notice_tendered,
+    all_fast: milestones.all_fast,
+    discharge_commenced: milestones.discharge_commenced,
+    completed: milestones.completed,
+    hoses_disconnected: milestones.hoses_disconnected,
+    delays,
+    moments,
+  }
+}
+
+// A port's rows, by kind. The delays and the moments are in order of time.
+data Entries { times: Map<Milestone, Stamp>, delays: List<Delay>, moments: List<PortMoment> }
+
+fn sort_out(rows: [Row], port: Str) -> Entries fails Invalid {
+  proved require every row in rows { row.is_at(port) }
+
   var times = Map<Milestone, Stamp>(), delays = List<Delay>(), moments = List<PortMoment>()
   for at, row in rows {
     invariant every done in rows[..at] {
@@ -237,55 +259,63 @@ fn port_call(rows: [Row]) -> PortCall fails Invalid {
     }
   }
 
+  delays.sort_by(delay => delay.from.minute)
+  moments.sort_by(moment => moment.at.minute)
+  Entries { times, delays, moments }
+}
+
+// A call's milestones, which may still be out of order.
+data Milestones {
+  operation: Operation,
+  notice_tendered: Stamp,
+  all_fast: Stamp,
+  discharge_commenced: Stamp?,
+  completed: Stamp,
+  hoses_disconnected: Stamp,
+}
+
+fn find_milestones(times: Map<Milestone, Stamp>, port: Str) -> Milestones fails Invalid {
   (operation, completed) = match (times.get(:loading_completed), times.get(:discharge_completed)) {
     (some(loaded), none) => (Operation.loading, loaded)
     (none, some(discharged)) => (Operation.discharge, discharged)
     else => fail invalid(port, "it needs either \"loading completed\" or \"discharge completed\"")
   }
 
-  notice_tendered = time_of(times, :notice_tendered, port)
-  all_fast = time_of(times, :all_fast, port)
-  hoses_disconnected = time_of(times, :hoses_disconnected, port)
-  if completed.minute < max(notice_tendered.minute, all_fast.minute) {
-    fail invalid(port, "{operation.name} is completed before notice is tendered or all is fast")
-  }
-
-  if hoses_disconnected.minute < completed.minute {
-    fail invalid(port, "the hoses are disconnected before {operation.name} is completed")
-  }
-
-  discharge_commenced = times.get(:discharge_commenced)
-  if discharge_commenced is some(commenced) {
-    if operation is :loading {
-      fail invalid(port, "discharge is commenced at a loading port")
-    }
-
-    if commenced.minute < all_fast.minute {
-      fail invalid(port, "discharge is commenced before all is fast")
-    }
-
-    if commenced.minute > completed.minute {
-      fail invalid(port, "discharge is commenced after it's completed")
-    }
-  }
-
-  delays.sort_by(delay => delay.from.minute)
-  moments.sort_by(moment => moment.at.minute)
-  PortCall {
-    port,
+  Milestones {
     operation,
-    notice_tendered,
-    all_fast,
-    discharge_commenced,
+    notice_tendered: time_of(times, :notice_tendered, port),
+    all_fast: time_of(times, :all_fast, port),
+    discharge_commenced: times.get(:discharge_commenced),
     completed,
-    hoses_disconnected,
-    delays,
-    moments,
+    hoses_disconnected: time_of(times, :hoses_disconnected, port),
   }
 }
 
 fn time_of(times: Map<Milestone, Stamp>, milestone: Milestone, port: Str) -> Stamp fails Invalid {
   times.get(milestone) else fail invalid(port, "\"{milestone.label}\" is missing")
+}
+
+fn Milestones.check_order(self, port: Str) fails Invalid {
+  if @completed.minute < max(@notice_tendered.minute, @all_fast.minute) {
+    fail invalid(port, "{@operation.name} is completed before notice is tendered or all is fast")
+  }
+
+  if @hoses_disconnected.minute < @completed.minute {
+    fail invalid(port, "the hoses are disconnected before {@operation.name} is completed")
+  }
+
+  commenced = @discharge_commenced else return
+  if @operation is :loading {
+    fail invalid(port, "discharge is commenced at a loading port")
+  }
+
+  if commenced.minute < @all_fast.minute {
+    fail invalid(port, "discharge is commenced before all is fast")
+  }
+
+  if commenced.minute > @completed.minute {
+    fail invalid(port, "discharge is commenced after it's completed")
+  }
 }
 
 fn invalid(port: Str, problem: Str) -> Invalid { Invalid { message: "{port}: {problem}" } }
