@@ -1,6 +1,5 @@
+import ./example { example_facts }
 import ./laytime { Exception, HalfTime, Warranty, terms }
-
-const example: Str = embed "../example/facts.csv"
 
 // Most of these are part of another, or differ from one by a mark.
 table Word     | plain: Str | retyped: Str {
@@ -54,7 +53,7 @@ test "a moment is caught just if it has a cause's words, together and in order" 
     :excused => Terms { ..terms(72), pumping: Warranty { hours: 24, excused: [cause_name] } }
   }
 
-  call = facts.parse("{example}Rotterdam,\"{name}\",2026-12-26 14:00+01:00,\n").calls[1]
+  call = facts.parse("{example_facts}Rotterdam,\"{name}\",2026-12-26 14:00+01:00,\n").calls[1]
   expect (moment_naming_cause(call, agreed) is not none)
     == any at in 0..words.size { words[at..].starts_with(cause) }
 }
@@ -67,13 +66,14 @@ test "of the causes in a moment's name, the longest is reported, under its stron
     pumping: Warranty { hours: 24, excused: ["Ice-Breaking"] },
   }
 
-  call = facts.parse("{example}Rotterdam,ice breaking ceased,2026-12-26 14:00+01:00,\n").calls[1]
+  call =
+    facts.parse("{example_facts}Rotterdam,ice breaking ceased,2026-12-26 14:00+01:00,\n").calls[1]
   expect moment_naming_cause(call, agreed)?.1
     == AgreedCause { name: "ice breaking", treatment: :half_time }
 }
 
 test "a stray delay is reported under the strongest term that names its cause" {
-  call = facts.parse("{example}Rotterdam,ice,2026-11-01 10:00Z,2026-11-01 11:00Z\n").calls[1]
+  call = facts.parse("{example_facts}Rotterdam,ice,2026-11-01 10:00Z,2026-11-01 11:00Z\n").calls[1]
   excused = Terms { ..terms(72), pumping: Warranty { hours: 24, excused: ["ice"] } }
   halved = Terms { ..excused, half_time: [HalfTime { cause: "Ice" }] }
   excepted = Terms { ..halved, exceptions: [Exception { cause: "ICE" }] }

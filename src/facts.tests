@@ -1,4 +1,4 @@
-const example: Str = embed "../example/facts.csv"
+import ./example { example_facts }
 
 fn problem(text: Str) -> Text {
   _ = parse(text) catch e { return e.message }
@@ -6,22 +6,22 @@ fn problem(text: Str) -> Text {
 }
 
 fn problem_with(original: Str, replacement: Str) -> Text {
-  problem(example.replace(original, replacement))
+  problem(example_facts.replace(original, replacement))
 }
 
 test "the rows are gathered by port, in whatever order they come" {
-  facts = parse(example)
+  facts = parse(example_facts)
   expect facts.calls.map(call => "{call.port} {call.operation} {call.delays.size}")
     == ["Ras Tanura loading 2", "Rotterdam discharge 3"]
   expect "{facts.discharge_completed()}" == "2026-12-27 14:00+01:00"
 
-  lines = example.lines()
+  lines = example_facts.lines()
   expect parse("{lines[0]}\n{lines[1..].reversed().join("\r\n")}").calls == facts.calls
 }
 
 test "discharge is completed at the last of several discharge ports" {
   facts = parse(
-    example + """
+    example_facts + """
       Hamburg,Notice Tendered,2026-12-29 00:00+01:00,
       Hamburg,All fast,2026-12-29 01:00+01:00,
       hamburg,discharge completed,2026-12-30 02:00+01:00,
@@ -77,24 +77,24 @@ test "discharge commences once, at a discharge port, between all fast and its co
       `Rotterdam: "discharge commenced" is there twice`,
     ),
   )
-  expect problem(example + rows) == expected
+  expect problem(example_facts + rows) == expected
 }
 
 test "discharge commenced with a to time is a delay, as it was before it became a milestone" {
   row = "Rotterdam,discharge commenced,2026-12-26 13:00+01:00,2026-12-26 13:00+01:00"
-  call = parse(example + row).calls[1]
+  call = parse(example_facts + row).calls[1]
   expect call.discharge_commenced is none
   expect call.delays.any(delay => delay.cause == "discharge commenced")
 }
 
 test "moments don't stand in for milestones" {
   moment = "Europoort,pilot on board,2026-12-26 08:40+01:00,\n"
-  expect problem(each(example, "port,event,from,to\n") + moment)
+  expect problem(each(example_facts, "port,event,from,to\n") + moment)
     == `Europoort: it needs either "loading completed" or "discharge completed"`
   expect problem_with("Rotterdam,hoses disconnected", "Rotterdam,hoses disconected")
     == `Rotterdam: "hoses disconnected" is missing`
   expect problem(
-    example + """
+    example_facts + """
       Rotterdam,anchored,2026-12-24 21:30+01:00,
       Rotterdam,All Fast,2026-12-26 13:00+01:00,
       """
@@ -172,7 +172,7 @@ test "whatever is in an extra column, each line is a row or the statement is ref
   is_double_spaced: Bool,
 ) {
   // A spreadsheet's blank row can have a remark's quotes too.
-  lines = "{example},,,".lines()
+  lines = "{example_facts},,,".lines()
   line_end = if is_from_windows { "\r\n" } else { "\n" }
   var text = if is_from_windows { "\u{feff}" } else { "" }, first_bad_line: Int? = none
   for at, line in lines {
@@ -187,12 +187,12 @@ test "whatever is in an extra column, each line is a row or the statement is ref
   if first_bad_line is some(number) {
     expect problem(text).starts_with("a cell that begins on line {number} runs over")
   } else {
-    expect parse(text).calls == parse(example).calls
+    expect parse(text).calls == parse(example_facts).calls
   }
 }
 
 test "damaged facts are read or refused, and never crash" (position: u16, new_byte: u8?) {
-  var damaged = copy example.bytes
+  var damaged = copy example_facts.bytes
   at = Int(position) % damaged.size
   if new_byte is some(byte) { damaged[at] = byte } else { damaged.truncate(at) }
   _ = problem(damaged.utf8_lossy())

@@ -1,6 +1,5 @@
+import ./example { example_facts }
 import ./visits { Holdup, Small, Visit }
-
-const example: Str = embed "../example/facts.csv"
 
 pub fn terms(allowed_hours: Hours, notice_hours: Hours = 6) -> Terms {
   Terms {
@@ -17,12 +16,12 @@ pub fn terms(allowed_hours: Hours, notice_hours: Hours = 6) -> Terms {
 test "the example voyage, worked out by hand" {
   // Ras Tanura: 55h15 less 2h30 of shifting and 6h of weather. Rotterdam: 59h08 less 3h of
   // shifting. Its weather comes on demurrage, and counts.
-  counted = tally(facts.parse(example), terms(72))
+  counted = tally(facts.parse(example_facts), terms(72))
   expect counted.used == 2 * ((46 * 60 + 45) + (56 * 60 + 8))
   expect counted.demurrage() == 2 * (30 * 60 + 53)
 
   // With laytime to spare, that weather is excepted too.
-  roomy = tally(facts.parse(example), terms(100))
+  roomy = tally(facts.parse(example_facts), terms(100))
   expect (roomy.used, roomy.demurrage()) == (counted.used - 2 * 180, 0)
 }
 

@@ -11,12 +11,8 @@ import server/scenarios {
   set_disk_fault, set_peer, start_command, wait, move_clock, read_file, remove_file, run_command,
   write_file,
 }
+import ./example { example_charter, example_documents, example_facts, example_sheet }
 import ./ledger { Attempt, Ledger, Outcome }
-
-const example_charter: Str = embed "../example/charter.json"
-const example_facts: Str = embed "../example/facts.csv"
-const example_sheet: Str = embed "../test/time-sheet.txt"
-const example_documents = embed "../example/documents/"
 
 const empty_ledger = `{"attempts": []}`
 const deadline = "2027-03-27T13:00:00Z"

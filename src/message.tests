@@ -1,19 +1,17 @@
 import json
 import ./charter { Charter }
+import ./example { example_charter, example_facts }
 import ./facts
 import ./voyage { Voyage }
 
-const example_charter: Str = embed "../example/charter.json"
-const example_facts: Str = embed "../example/facts.csv"
-
-fn example(charter_json: Str = example_charter, statement: Str = example_facts) -> Dossier {
+fn papers_for(charter_json: Str = example_charter, statement: Str = example_facts) -> Dossier {
   sailed = Voyage.new(json.decode<Charter>(charter_json), facts.parse(statement))
   file_names = ["notice-of-readiness.eml", "protest", "pumping-log.jpg", "statement-of-facts.PDF"]
   Dossier.new(sailed, file_names.map(name => Document { name, bytes: concat(["signed {name}"]) }))
 }
 
 test "the letter gives the figures, and lists what's attached" {
-  expect draft_letter(example()) == """
+  expect draft_letter(papers_for()) == """
     To Meridian Oil Trading Ltd
 
     MT Nordic Star, voyage 12/26: claim for demurrage
@@ -45,7 +43,7 @@ test "the letter gives the figures, and lists what's attached" {
 }
 
 test "the letter gives counted time, to the half minute" {
-  papers = example(
+  papers = papers_for(
     example_charter.replace(
       `"exceptions"`,
       `"half_time": [{"cause": "bad weather"}], "exceptions"`,
@@ -62,7 +60,7 @@ test "the letter gives counted time, to the half minute" {
 }
 
 test "the mail has the time sheet and every document, named in the clause or not" {
-  papers = example()
+  papers = papers_for()
   sender = smtp.Address.parse("clerk@fjord.example") else panic("that's an address")
   mail = compose(papers, sender, "Please pay.", "1@fjord.example")
 

@@ -1,10 +1,7 @@
 import json
 import ./charter { Charter }
+import ./example { example_charter, example_facts, example_sheet }
 import ./facts
-
-const example_charter: Str = embed "../example/charter.json"
-const example_facts: Str = embed "../example/facts.csv"
-const example_sheet: Str = embed "../test/time-sheet.txt"
 
 // Returns whether a file among the example's documents is printed, and whether it's stale.
 fn judge(name: Str, bytes: [u8]) -> (Bool, Bool) {

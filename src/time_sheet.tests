@@ -1,11 +1,9 @@
 import json
 import ./charter { Charter }
+import ./example { example_charter, example_facts }
 import ./facts
 import ./laytime
 import ./visits { Cause, Small, Visit }
-
-const example_charter: Str = embed "../example/charter.json"
-const example_facts: Str = embed "../example/facts.csv"
 
 // A line of a port's count, as the charterer reads it.
 data Line { from: Int, to: Int, time: Text, counts_as: Text }

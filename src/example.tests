@@ -1,0 +1,5 @@
+// The voyage in example/, from which most tests start.
+pub const example_charter: Str = embed "../example/charter.json"
+pub const example_facts: Str = embed "../example/facts.csv"
+pub const example_documents = embed "../example/documents/"
+pub const example_sheet: Str = embed "../test/time-sheet.txt"
