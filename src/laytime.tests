@@ -1,5 +1,5 @@
 import ./example { example_facts }
-import ./visits { Holdup, Small, Visit }
+import ./visits { Allowance, Holdup, Visit }
 
 pub fn terms(allowed_hours: Hours, notice_hours: Hours = 6) -> Terms {
   Terms {
@@ -35,7 +35,7 @@ test "weather that begins just as laytime runs out counts, and a minute sooner i
   }
 }
 
-test "matches a count of one minute at a time" (first: Visit, second: Visit, thirds: Small) {
+test "matches a count of one minute at a time" (first: Visit, second: Visit, allowed: Allowance) {
   var used = 0, demurrage = 0
   for visit in [first, second] {
     for minute in 0..visit.end() + 2 {
@@ -44,13 +44,13 @@ test "matches a count of one minute at a time" (first: Visit, second: Visit, thi
         .filter(holdup => holdup.from <= minute < holdup.from + holdup.minutes)
         .map(holdup => holdup.cause)
       if causes.has(:shifting) { continue }
-      if used >= thirds * 3 { demurrage += 1 } else if causes.has(:weather) { continue }
+      if used >= allowed.minutes() { demurrage += 1 } else if causes.has(:weather) { continue }
       used += 1
     }
   }
 
   statement = facts.parse("port,event,from,to\n{second.rows("A", 100)}{first.rows("B", 0)}")
-  counted = tally(statement, terms(Hundredths.units(thirds * 5), 0.1))
+  counted = tally(statement, terms(allowed.hours(), 0.1))
   expect (counted.used, counted.demurrage()) == (2 * used, 2 * demurrage)
 
   spans = counted.spans.flat_map(port_spans => port_spans)

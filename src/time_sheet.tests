@@ -3,7 +3,7 @@ import ./charter { Charter }
 import ./example { example_charter, example_facts }
 import ./facts
 import ./laytime
-import ./visits { Cause, Small, Visit }
+import ./visits { Allowance, Cause, Small, Visit }
 
 // A line of a port's count, as the charterer reads it.
 data Line { from: Int, to: Int, time: Text, counts_as: Text }
@@ -28,11 +28,9 @@ fn figure(sheet: Str, label: Str) -> Text {
 test "a charterer who adds up the printed lines gets the printed totals" (
   first: Visit,
   second: Visit,
-  thirds: Small,
+  allowed: Allowance,
 ) {
-  terms = json.decode<Charter>(
-    example_charter.replace("72", "{thirds / 20}.{(thirds % 20 * 5).zero_pad(2)}")
-  )
+  terms = json.decode<Charter>(example_charter.replace("72", "{allowed.hours()}"))
   statement = facts.parse("port,event,from,to\n{first.rows("A", 0)}{second.rows("B", 100)}")
   sheet = write(Voyage.new(terms, statement))
   lines = sheet.lines().filter_map(read_line)
@@ -51,7 +49,7 @@ test "a charterer who adds up the printed lines gets the printed totals" (
   laytime = lines.filter(line => line.counts_as == "laytime").sum(line => line.to - line.from)
   demurrage = lines.filter(line => line.counts_as == "demurrage").sum(line => line.to - line.from)
   expect minutes_written(figure(sheet, "Laytime used")) == laytime + demurrage
-  expect minutes_written(figure(sheet, "Laytime allowed")) == thirds * 3
+  expect minutes_written(figure(sheet, "Laytime allowed")) == allowed.minutes()
   expect minutes_written(figure(sheet, "Time on demurrage")) == demurrage
   expect figure(sheet, "Time on demurrage").ends_with("({demurrage} min)")
 
@@ -723,8 +721,6 @@ fn Model.decide(self, causes: [Cause]) -> (Text, Int) {
   if @halves_left == 1 { ("half laytime: runs out", 1) } else { ("laytime", 2) }
 }
 
-fn hours_of(minutes: Int) -> Text { "{minutes / 60}.{(minutes % 60 * 100 / 60).zero_pad(2)}" }
-
 const model_terms = `
   {
     "allowed_hours": ALLOWED,
@@ -744,24 +740,29 @@ const model_half_time =
 test "the lines and the amount are those of a count of one minute at a time" (
   first: Visit,
   second: Visit,
-  thirds: Small,
-  pumping_thirds: Small,
+  allowed: Allowance,
+  pumping: Allowance,
 ) {
   has_half_time = each(false, true)
 
   // The warranty is kept short, so that it often runs out.
-  warranted: Int? = each(none, 3 * (pumping_thirds / 4))
-  var model = Model { halves_left: 2 * 3 * thirds, has_half_time, warranted }
+  warranted: Allowance? = each(none, Allowance { steps: pumping.steps / 4 })
+  var model = Model {
+    halves_left: 2 * allowed.minutes(),
+    has_half_time,
+    warranted: warranted?.minutes(),
+  }
+
   model.add_call(first, 0)
   model.add_call(second, 100)
 
   warranty = match warranted {
-    some(minutes) => `{"excused": ["Shore Stoppage"], "hours": ` + hours_of(minutes) + "}"
+    some(time) => `{"excused": ["Shore Stoppage"], "hours": ` + "{time.hours()}}"
     none => "null"
   }
 
   terms = model_terms
-    .replace("ALLOWED", hours_of(3 * thirds))
+    .replace("ALLOWED", "{allowed.hours()}")
     .replace("HALF_TIME", if has_half_time { model_half_time } else { "[]" })
     .replace("WARRANTY", warranty)
   sheet = sheet_under(
@@ -775,7 +776,7 @@ test "the lines and the amount are those of a count of one minute at a time" (
 
   lines = sheet.lines().filter_map(read_line)
   expect lines == model.lines
-  expect figure(sheet, "Laytime used") == format_halves(2 * 3 * thirds - model.halves_left)
+  expect figure(sheet, "Laytime used") == format_halves(2 * allowed.minutes() - model.halves_left)
 
   // The charterer can get the amount from the printed lines alone.
   halves = lines.sum(line => {
@@ -794,7 +795,7 @@ data TypedMoment { is_at_first_port: Bool, minute: u8, before_row: Small }
 test "moments add their own rows to a sheet, and change nothing else" (
   first: Visit,
   second: Visit,
-  thirds: Small,
+  allowed: Allowance,
   moments: List<TypedMoment>,
 ) {
   plain = "{first.rows_with_commenced("A", 0)}{second.rows_with_commenced("B", 100)}"
@@ -806,7 +807,7 @@ test "moments add their own rows to a sheet, and change nothing else" (
   }
 
   terms = model_terms
-    .replace("ALLOWED", hours_of(3 * thirds))
+    .replace("ALLOWED", "{allowed.hours()}")
     .replace("HALF_TIME", model_half_time)
     .replace("WARRANTY", `{"hours": 0.2}`)
   lines = sheet_under(terms, "port,event,from,to\n{rows.join("\n")}").lines().map(squeezed)

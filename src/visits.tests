@@ -1,8 +1,16 @@
-// Generates the rows of a statement of facts.
+// Generates the rows of a statement of facts, and the hours that a charter allows for them.
+import ./laytime { Hours }
 import ./stamp { Minute, Stamp }
 
 // Small numbers, so that delays often overlap, touch and stick out of the stay.
 pub type Small = Int where 0 <= it <= 40
+
+// A charter's hours have two decimals and come to whole minutes, so they go up by three minutes.
+pub data Allowance { steps: Small }
+
+pub fn Allowance.minutes(self) -> Int { 3 * @steps }
+
+pub fn Allowance.hours(self) -> Hours { laytime.Hundredths.units(5 * @steps) }
 
 pub table Cause | text: Str {
   weather       | "bad weather"
