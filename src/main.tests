@@ -17,8 +17,9 @@ import ./ledger { Attempt, Ledger, Outcome }
 const empty_ledger = `{"attempts": []}`
 const deadline = "2027-03-27T13:00:00Z"
 
-fn add_voyage(folder: Str) {
-  write_file("{folder}/charter.json", example_charter)
+// Copies the example. With another number, it's another voyage.
+fn add_voyage(folder: Str, number: Str = "12/26") {
+  write_file("{folder}/charter.json", example_charter.replace("12/26", number))
   write_file("{folder}/facts.csv", example_facts)
   for (name, bytes) in example_documents { write_file("{folder}/documents/{name}", bytes) }
 }
@@ -76,8 +77,38 @@ fn change_file(path: Str, original: Str, replacement: Str) {
   write_file(path, text.replace(original, replacement))
 }
 
+fn add_terms(members: Str) {
+  change_file("v/charter.json", `"exceptions"`, "{members}, \"exceptions\"")
+}
+
+const commenced_row = "Rotterdam,discharge commenced,2026-12-26 12:00+01:00,\n"
+
+fn send(folder: Str = "v") -> CommandResult { run_command("send {folder}", input: "y\n") }
+
+// Starts a send, and lets it get as far as its question.
+fn send_until_asked() -> HostProcess {
+  sending = start_command("send v")
+  expect becomes_true(1m, () => sending.stdout().ends_with("[y/N] "))
+  sending
+}
+
+fn mails() -> List<OutgoingCall> { Checkpoint {}.outgoing_calls("MAIL") }
+
+fn attempts() -> List<Attempt> {
+  saved = read_file("books/ledger.json") else return []
+  json.decode<Ledger>(saved).attempts
+}
+
+fn outcomes() -> List<Outcome> { attempts().map(attempt => attempt.outcome) }
+
 fn stopped(exit_code: Int, message: Str) -> CommandResult {
   CommandResult { exit_code, stderr: "demurrage: {message}\n" }
+}
+
+// Each command that reads the voyage in v stops in this way, and nothing is mailed.
+fn expect_all_stop(expected: CommandResult) {
+  expect run_command(each("send v", "check v", "sheet v"), input: "y\n") == expected
+  expect mails() == []
 }
 
 test "sheet prints the time sheet" with scenarios {
@@ -155,8 +186,7 @@ test "a span isn't taken for a time with its UTC offset" with scenarios {
   )
   in_office(() => {
     change_file("v/facts.csv", time_written, span)
-    expect run_command(each("send v", "check v", "sheet v"), input: "y\n") == wrong_offset(line)
-    expect mails() == []
+    expect_all_stop(wrong_offset(line))
   })
 }
 
@@ -182,12 +212,13 @@ test "ditto marks in an extra column don't swallow a row" with scenarios {
 
     change_file("v/facts.csv", "\nRas Tanura,bad weather", "\"\nRas Tanura,bad weather")
     change_file("v/facts.csv", "\nRas Tanura,loading", "\"\nRas Tanura,loading")
-    expect run_command(each("send v", "check v", "sheet v"), input: "y\n") == stopped(
-      2,
-      "v/facts.csv: a cell that begins on line 4 runs over the line's end, "
-        + "so close its quote or remove the ditto mark",
+    expect_all_stop(
+      stopped(
+        2,
+        "v/facts.csv: a cell that begins on line 4 runs over the line's end, "
+          + "so close its quote or remove the ditto mark",
+      )
     )
-    expect mails() == []
   })
 }
 
@@ -223,28 +254,21 @@ test "a clause that lists a document twice is an error" with scenarios {
   again = each("Notice of readiness", "NOTICE-OF-READINESS")
   in_office(() => {
     change_file("v/charter.json", `"Pumping log"`, "\"Pumping log\", \"{again}\"")
-    expect run_command(each("send v", "check v", "sheet v"), input: "y\n") == stopped(
-      2,
-      "v/charter.json: the time-bar clause lists \"{again}\" twice, so give each document its own name",
+    expect_all_stop(
+      stopped(
+        2,
+        "v/charter.json: the time-bar clause lists \"{again}\" twice, so give each document its own name",
+      )
     )
-    expect mails() == []
   })
-}
-
-fn add_terms(members: Str) {
-  change_file("v/charter.json", `"exceptions"`, "{members}, \"exceptions\"")
 }
 
 test "a cause that half_time lists twice is an error" with scenarios {
   in_office(() => {
     add_terms(`"half_time": [{"cause": "storm"}, {"cause": "STORM!", "also_in_laytime": true}]`)
-    expect run_command(each("send v", "check v", "sheet v"), input: "y\n")
-      == stopped(2, `v/charter.json: half_time lists "STORM!" twice`)
-    expect mails() == []
+    expect_all_stop(stopped(2, `v/charter.json: half_time lists "STORM!" twice`))
   })
 }
-
-const commenced_row = "Rotterdam,discharge commenced,2026-12-26 12:00+01:00,\n"
 
 test "under a warranty, each discharge port needs discharge commenced" with scenarios {
   in_office(() => {
@@ -263,11 +287,12 @@ test "under a warranty, each discharge port needs discharge commenced" with scen
       change_file("v/facts.csv", "loading completed", "discharge completed")
     }
 
-    expect run_command(each("send v", "check v", "sheet v"), input: "y\n") == stopped(
-      2,
-      "v/facts.csv: {port}: the pumping warranty needs a row for \"discharge commenced\", with no \"to\" time",
+    expect_all_stop(
+      stopped(
+        2,
+        "v/facts.csv: {port}: the pumping warranty needs a row for \"discharge commenced\", with no \"to\" time",
+      )
     )
-    expect mails() == []
   })
 }
 
@@ -287,9 +312,7 @@ fn outside_call(
 test "an exception that's typed under the wrong port isn't charged for" with scenarios {
   in_office(() => {
     change_file("v/facts.csv", "Rotterdam,shifting", "Ras Tanura,shifting")
-    expect run_command(each("sheet v", "check v", "send v"), input: "y\n")
-      == outside_call("Ras Tanura", "shifting to berth", "2026-12-26 09:00+01:00")
-    expect mails() == []
+    expect_all_stop(outside_call("Ras Tanura", "shifting to berth", "2026-12-26 09:00+01:00"))
   })
 }
 
@@ -352,13 +375,14 @@ test "an exception that's written as two moments isn't charged" with scenarios {
       "bad weather commenced,2026-12-02 20:00+03:00,\n"
         + "Ras Tanura,bad weather ceased,2026-12-03 02:00+03:00,",
     )
-    expect run_command(each("sheet v", "check v", "send v"), input: "y\n") == moment_for_delay(
-      "Ras Tanura",
-      "bad weather commenced",
-      "2026-12-02 20:00+03:00",
-      "bad weather",
+    expect_all_stop(
+      moment_for_delay(
+        "Ras Tanura",
+        "bad weather commenced",
+        "2026-12-02 20:00+03:00",
+        "bad weather",
+      )
     )
-    expect mails() == []
   })
 }
 
@@ -385,9 +409,9 @@ test "a moment can't name a cause even beside its delay, but may resemble one" w
 test "an exception whose end was left out isn't taken for a moment, and charged" with scenarios {
   in_office(() => {
     change_file("v/facts.csv", ",2026-12-03 02:00+03:00", ",")
-    expect run_command(each("sheet v", "check v", "send v"), input: "y\n")
-      == moment_for_delay("Ras Tanura", "bad weather", "2026-12-02 20:00+03:00", "bad weather")
-    expect mails() == []
+    expect_all_stop(
+      moment_for_delay("Ras Tanura", "bad weather", "2026-12-02 20:00+03:00", "bad weather")
+    )
   })
 }
 
@@ -636,6 +660,15 @@ table Correction | path: Str        | original: Str    | replacement: Str {
   address        | "v/charter.json" | "claims@"        | "demurrage@"
 }
 
+// Makes each of them once, however often it's listed.
+fn correct(corrections: [Correction]) {
+  for correction in Correction.all {
+    if corrections.has(correction) {
+      change_file(correction.path, correction.original, correction.replacement)
+    }
+  }
+}
+
 // What may happen to a printed sheet, in an editor or on its way to the folder.
 type Handling = windows_line_ends | byte_order_mark | remark_after_title | cut_to_title
 
@@ -664,11 +697,7 @@ test "whatever became of a printed sheet and its voyage, no other figures go out
     var printed = run_command("sheet v").stdout
     for handling in handlings { printed = handling.apply(printed) }
     write_file("v/documents/{name.text}", printed)
-    for correction in Correction.all {
-      if corrections.has(correction) {
-        change_file(correction.path, correction.original, correction.replacement)
-      }
-    }
+    correct(corrections)
 
     if printed == run_command("sheet v").stdout {
       expect send().exit_code == 0
@@ -762,23 +791,18 @@ table Start       | text: Str {
 }
 
 test "no sheet that the tool printed stands for a document, however old or however saved" (
-  printed_for: Trip,
+  is_same_voyage: Bool,
   corrections: List<Correction>,
   encoding: Encoding,
   start: Start,
   is_from_windows: Bool,
 ) with scenarios {
   in_office(() => {
-    add_voyage("other")
-    change_file("other/charter.json", "12/26", printed_for.voyage)
+    add_voyage("other", if is_same_voyage { "12/26" } else { "13/26" })
     sheet = start.text + run_command("sheet other").stdout
     saved = if is_from_windows { sheet.replace("\n", "\r\n") } else { sheet }
     write_file("v/documents/pumping-log.txt", encoding.apply(saved))
-    for correction in Correction.all {
-      if corrections.has(correction) {
-        change_file(correction.path, correction.original, correction.replacement)
-      }
-    }
+    correct(corrections)
 
     expect send() == only_a_sheet("Pumping log", "pumping-log.txt") and mails() == []
   })
@@ -856,6 +880,10 @@ test "a ledger that's damaged isn't taken for an empty one" with scenarios {
   })
 }
 
+const lost_ledger_advice =
+  ". Look for the ledger first, since it may have been moved or its drive may not be mounted. "
+    + `"demurrage start-ledger" is only for first use, and would let voyages be claimed again`
+
 test "a ledger's folder that's missing isn't taken for an empty one" with scenarios {
   scenarios.run(main, autostart: false, settings: ["DEMURRAGE_LEDGER=bokos"], () => {
     expect run_command("ledger")
@@ -884,6 +912,10 @@ test "whatever fails, an attempt is settled or left as it was" with scenarios {
   })
 }
 
+fn already_started(folder: Str) -> CommandResult {
+  stopped(1, "refused: {folder}/ledger.json is there already, and was left alone")
+}
+
 test "a ledger is started once, with no settings" with scenarios {
   scenarios.run(main, autostart: false, files: [("new/about.txt", "It's kept here.\n")], () => {
     expect run_command("start-ledger new")
@@ -891,10 +923,6 @@ test "a ledger is started once, with no settings" with scenarios {
     expect read_file("new/ledger.json") is some(saved) and json.decode<Ledger>(saved).attempts == []
     expect run_command("start-ledger new") == already_started("new")
   })
-}
-
-fn already_started(folder: Str) -> CommandResult {
-  stopped(1, "refused: {folder}/ledger.json is there already, and was left alone")
 }
 
 test "starting leaves a ledger alone, even a damaged one" with scenarios {
@@ -982,17 +1010,6 @@ test "whatever fails, a ledger is started whole or not at all" with scenarios {
     check_all_or_nothing("start-ledger books", reads: ["ledger"])
   })
 }
-
-fn send(folder: Str = "v") -> CommandResult { run_command("send {folder}", input: "y\n") }
-
-fn mails() -> List<OutgoingCall> { Checkpoint {}.outgoing_calls("MAIL") }
-
-fn attempts() -> List<Attempt> {
-  saved = read_file("books/ledger.json") else return []
-  json.decode<Ledger>(saved).attempts
-}
-
-fn outcomes() -> List<Outcome> { attempts().map(attempt => attempt.outcome) }
 
 test "a claim is mailed once, even from a copy of its folder" with scenarios {
   in_office(() => {
@@ -1098,8 +1115,7 @@ test "an attempt can't be settled while its mail is going out" with scenarios {
 
 test "a slow send doesn't erase a claim that was made after its lock was removed" with scenarios {
   in_office(() => {
-    add_voyage("next")
-    change_file("next/charter.json", "12/26", "13/26")
+    add_voyage("next", "13/26")
     set_peer("smtp", :slow(1m))
     sending = start_command("send v", piped_input: "y\n")
     expect becomes_true(5m, () => mails().size == 1)
@@ -1115,10 +1131,6 @@ test "a slow send doesn't erase a claim that was made after its lock was removed
     expect send("next").exit_code == 1 and mails().size == 2
   })
 }
-
-const lost_ledger_advice =
-  ". Look for the ledger first, since it may have been moved or its drive may not be mounted. "
-    + `"demurrage start-ledger" is only for first use, and would let voyages be claimed again`
 
 test "without its ledger, a voyage isn't mailed again and nothing is recorded" with scenarios {
   in_office(() => {
@@ -1206,8 +1218,7 @@ test "whatever fails, a claim ends up mailed once, and the ledger knows" with sc
 test "clerks who send at the same time mail each voyage once" with scenarios {
   in_office(() => {
     add_voyage("copy")
-    add_voyage("next")
-    change_file("next/charter.json", "12/26", "13/26")
+    add_voyage("next", "13/26")
     folders = ["v", "copy", "next"]
     runs = simulate(only: [], () => tasks.map_index(3, index => send(folders[index])))
 
@@ -1267,8 +1278,7 @@ test "however two clerks reach the ledger, what's mailed is mailed once and stay
       make_link(system.any_path(route.target), system.any_path(route.link))
     }
 
-    add_voyage("next")
-    if not is_same_voyage { change_file("next/charter.json", "12/26", "13/26") }
+    add_voyage("next", if is_same_voyage { "12/26" } else { "13/26" })
 
     clerks = [(first, "v"), (second, "next")]
     runs = simulate(only: [], () => {
@@ -1330,8 +1340,7 @@ test "the commands agree with a plain list of attempts" (actions: Actions) with 
   in_office(() => {
     add_voyage("copy")
     change_file("copy/charter.json", "MT Nordic Star", "M/T NORDIC STAR")
-    add_voyage("next")
-    change_file("next/charter.json", "12/26", "13/26")
+    add_voyage("next", "13/26")
 
     var model = List<(Text, Outcome)>(), incomplete = List<Trip>(), is_late = false
     var lost_ledger: Text? = none
@@ -1425,6 +1434,12 @@ fn kept_letter(ran: CommandResult) -> Text {
   read_file(path.trim()) else panic("the letter is there")
 }
 
+fn temp_files_with(text: Str) -> Int {
+  main_host().edit_disk(disk => {
+    disk.files.count((path, bytes) => path.starts_with("/tmp/") and bytes.contains(text))
+  })
+}
+
 test "the letter goes out as the clerk edited it" with scenarios {
   in_office(() => {
     plan_edit(Edit { original: "Yours faithfully,", replacement: ".\nMed vennlig hilsen, Åse" })
@@ -1501,13 +1516,6 @@ test "a claim that was sent while another clerk was editing it isn't sent again"
   })
 }
 
-// Starts a send, and lets it get as far as its question.
-fn send_until_asked() -> HostProcess {
-  sending = start_command("send v")
-  expect becomes_true(1m, () => sending.stdout().ends_with("[y/N] "))
-  sending
-}
-
 test "the clerk is warned if the editor returned before anything was saved" with scenarios {
   in_office(() => {
     shown = send_until_asked().stdout()
@@ -1537,12 +1545,6 @@ test "the letter that's mailed was shown before the clerk said yes" (added: List
     expect sending.wait_for_exit(1m) == 0
     (letter, _) = mails()[0].body.cut_text("attachment; filename=")
     expect letter.contains("Yours") and shown.starts_with(letter)
-  })
-}
-
-fn temp_files_with(text: Str) -> Int {
-  main_host().edit_disk(disk => {
-    disk.files.count((path, bytes) => path.starts_with("/tmp/") and bytes.contains(text))
   })
 }
 
