@@ -13,6 +13,7 @@ import server/scenarios {
 }
 import ./example { example_charter, example_documents, example_facts, example_sheet }
 import ./ledger { Attempt, Ledger, Outcome }
+import ./printed_sheet { Handling, KeepsHeading, KeepsTitleFirst, saved_after }
 
 const empty_ledger = `{"attempts": []}`
 const deadline = "2027-03-27T13:00:00Z"
@@ -669,18 +670,6 @@ fn correct(corrections: [Correction]) {
   }
 }
 
-// What may happen to a printed sheet, in an editor or on its way to the folder.
-type Handling = windows_line_ends | byte_order_mark | remark_after_title | cut_to_title
-
-fn Handling.apply(self, sheet: Str) -> Text {
-  match self {
-    :windows_line_ends => sheet.replace("\n", "\r\n")
-    :byte_order_mark => "\u{feff}{sheet.trim_prefix("\u{feff}")}"
-    :remark_after_title => sheet.replace("voyage 12/26", "voyage 12/26, signed")
-    :cut_to_title => sheet.lines()[0]
-  }
-}
-
 table SheetName | text: Str {
   own           | "demurrage-time-sheet.txt"
   other         | "printed.txt"
@@ -690,16 +679,15 @@ table SheetName | text: Str {
 
 test "whatever became of a printed sheet and its voyage, no other figures go out" (
   name: SheetName,
-  handlings: List<Handling>,
+  handlings: List<KeepsTitleFirst>,
   corrections: List<Correction>,
 ) with scenarios {
   in_office(() => {
-    var printed = run_command("sheet v").stdout
-    for handling in handlings { printed = handling.apply(printed) }
+    printed = saved_after(handlings, run_command("sheet v").stdout)
     write_file("v/documents/{name.text}", printed)
     correct(corrections)
 
-    if printed == run_command("sheet v").stdout {
+    if printed == run_command("sheet v").stdout.bytes {
       expect send().exit_code == 0
     } else {
       expect send() == stale_sheet(name.text) and mails() == []
@@ -769,39 +757,15 @@ test "the tool's own time sheet doesn't meet the clause, but a signed scan does"
   })
 }
 
-type Encoding = utf8 | utf16_le | utf16_be
-
-fn Encoding.apply(self, text: Str) -> List<u8> {
-  var bytes = List<u8>()
-  for char in "\u{feff}{text}".chars {
-    match self {
-      :utf8 => return copy text.bytes
-      :utf16_le => bytes.put_le16(u16(Int(char)))
-      :utf16_be => bytes.put_be16(u16(Int(char)))
-    }
-  }
-
-  bytes
-}
-
-table Start       | text: Str {
-  title           | ""
-  byte_order_mark | "\u{feff}"
-  blank_line      | "\n"
-}
-
 test "no sheet that the tool printed stands for a document, however old or however saved" (
   is_same_voyage: Bool,
   corrections: List<Correction>,
-  encoding: Encoding,
-  start: Start,
-  is_from_windows: Bool,
+  handlings: List<KeepsHeading>,
 ) with scenarios {
   in_office(() => {
     add_voyage("other", if is_same_voyage { "12/26" } else { "13/26" })
-    sheet = start.text + run_command("sheet other").stdout
-    saved = if is_from_windows { sheet.replace("\n", "\r\n") } else { sheet }
-    write_file("v/documents/pumping-log.txt", encoding.apply(saved))
+    sheet = run_command("sheet other").stdout
+    write_file("v/documents/pumping-log.txt", saved_after(handlings, sheet))
     correct(corrections)
 
     expect send() == only_a_sheet("Pumping log", "pumping-log.txt") and mails() == []
@@ -823,7 +787,8 @@ test "somebody else's time sheet meets the clause, even as text" with scenarios 
   )
   in_office(() => {
     change_file("v/charter.json", "Pumping log", "Time sheet")
-    write_file("v/documents/time-sheet.txt", each(Encoding.all).apply(text))
+    handlings: List<Handling> = each([], [:utf16_le], [:utf16_be])
+    write_file("v/documents/time-sheet.txt", saved_after(handlings, text))
     expect send().exit_code == 0
   })
 }
