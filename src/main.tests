@@ -1,4 +1,5 @@
-// These tests run the real main on a simulated machine.
+// Runs the real main on a simulated machine. The tests in scenes/ share these helpers, and have a
+// file for each subject.
 import file_details
 import io
 import json
@@ -7,8 +8,8 @@ import tasks
 import time
 import server/scenarios {
   Checkpoint, CommandResult, HostProcess, OutgoingCall, becomes_true, check_all_or_nothing,
-  check_concurrent, checkpoint, main_host, mail_relay_address, power_loss, set_certificate_problem,
-  set_disk_fault, set_peer, start_command, wait, move_clock, read_file, remove_file, run_command,
+  check_concurrent, checkpoint, mail_relay_address, main_host, move_clock, power_loss, read_file,
+  remove_file, run_command, set_certificate_problem, set_disk_fault, set_peer, start_command, wait,
   write_file,
 }
 import ./example { example_charter, example_documents, example_facts, example_sheet }
@@ -16,7 +17,15 @@ import ./ledger { Attempt, Ledger, Outcome }
 import ./printed_sheet { Handling, KeepsHeading, KeepsTitleFirst, saved_after }
 
 const empty_ledger = `{"attempts": []}`
-const deadline = "2027-03-27T13:00:00Z"
+pub const deadline = "2027-03-27T13:00:00Z"
+
+const unconfirmed_ledger = """
+  \{"attempts": [\{
+    "vessel": "M/T NORDIC STAR", "voyage": "12-26", "at": "2027-01-05T10:00:00Z",
+    "to": "claims@meridian.example", "amount": 32170.13, "currency": "USD",
+    "message_id": "1@fjord.example", "attachments": [], "outcome": "unconfirmed"
+  }]}
+  """
 
 // Copies the example. With another number, it's another voyage.
 fn add_voyage(folder: Str, number: Str = "12/26") {
@@ -25,9 +34,9 @@ fn add_voyage(folder: Str, number: Str = "12/26") {
   for (name, bytes) in example_documents { write_file("{folder}/documents/{name}", bytes) }
 }
 
-fn instant(text: Str) -> Moment { time.parse(text) else panic("that's a time") }
+pub fn instant(text: Str) -> Moment { time.parse(text) else panic("that's a time") }
 
-fn set_clock(to: Moment) { move_clock(to - Moment.from_ms(checkpoint().at)) }
+pub fn set_clock(to: Moment) { move_clock(to - Moment.from_ms(checkpoint().at)) }
 
 // What the clerk does in the editor. An empty `original` stands for the whole letter.
 data Edit is json.Json { original: Text, replacement: Text, minutes: u8 = 0, exit_code: u8 = 0 }
@@ -51,7 +60,7 @@ fn editor() -> u8 {
 }
 
 // Runs a test on a machine that has the example voyage in the folder v.
-fn in_office(more_settings: [Str] = [], scene: fn()) {
+pub fn in_office(more_settings: [Str] = [], scene: fn()) {
   settings: [Str] = [
     "DEMURRAGE_LEDGER=books",
     "DEMURRAGE_FROM=clerk@fjord.example",
@@ -72,19 +81,19 @@ fn in_office(more_settings: [Str] = [], scene: fn()) {
   )
 }
 
-fn change_file(path: Str, original: Str, replacement: Str) {
+pub fn change_file(path: Str, original: Str, replacement: Str) {
   text = read_file(path) else panic("the file is there")
   expect text.contains(original)
   write_file(path, text.replace(original, replacement))
 }
 
-fn add_terms(members: Str) {
+pub fn add_terms(members: Str) {
   change_file("v/charter.json", `"exceptions"`, "{members}, \"exceptions\"")
 }
 
-const commenced_row = "Rotterdam,discharge commenced,2026-12-26 12:00+01:00,\n"
+pub const commenced_row = "Rotterdam,discharge commenced,2026-12-26 12:00+01:00,\n"
 
-fn send(folder: Str = "v") -> CommandResult { run_command("send {folder}", input: "y\n") }
+pub fn send(folder: Str = "v") -> CommandResult { run_command("send {folder}", input: "y\n") }
 
 // Starts a send, and lets it get as far as its question.
 fn send_until_asked() -> HostProcess {
@@ -93,7 +102,7 @@ fn send_until_asked() -> HostProcess {
   sending
 }
 
-fn mails() -> List<OutgoingCall> { Checkpoint {}.outgoing_calls("MAIL") }
+pub fn mails() -> List<OutgoingCall> { Checkpoint {}.outgoing_calls("MAIL") }
 
 fn attempts() -> List<Attempt> {
   saved = read_file("books/ledger.json") else return []
@@ -102,12 +111,12 @@ fn attempts() -> List<Attempt> {
 
 fn outcomes() -> List<Outcome> { attempts().map(attempt => attempt.outcome) }
 
-fn stopped(exit_code: Int, message: Str) -> CommandResult {
+pub fn stopped(exit_code: Int, message: Str) -> CommandResult {
   CommandResult { exit_code, stderr: "demurrage: {message}\n" }
 }
 
 // Each command that reads the voyage in v stops in this way, and nothing is mailed.
-fn expect_all_stop(expected: CommandResult) {
+pub fn expect_all_stop(expected: CommandResult) {
   expect run_command(each("send v", "check v", "sheet v"), input: "y\n") == expected
   expect mails() == []
 }
@@ -115,422 +124,6 @@ fn expect_all_stop(expected: CommandResult) {
 test "sheet prints the time sheet" with scenarios {
   in_office(() => {
     expect run_command("sheet v") == CommandResult { stdout: example_sheet }
-  })
-}
-
-test "moments are listed after each port's delays, and change nothing else" with scenarios {
-  moments = """
-    Ras Tanura,pilot on board,2026-12-02 07:45+03:00,
-    Ras Tanura,sailed,2026-12-03 22:00+03:00,
-    Rotterdam,anchored,2026-12-24 21:30+01:00,
-    Rotterdam,pilot on board,2026-12-26 08:40+01:00,
-    """
-  sheet = example_sheet
-    .replace(
-      "02:00+03:00\n",
-      """
-        02:00+03:00
-        Event: pilot on board     2026-12-02 07:45+03:00
-        Event: sailed             2026-12-03 22:00+03:00
-
-        """,
-    )
-    .replace(
-      "04:00+01:00\n",
-      """
-        04:00+01:00
-        Event: anchored           2026-12-24 21:30+01:00
-        Event: pilot on board     2026-12-26 08:40+01:00
-
-        """,
-    )
-  in_office(() => {
-    write_file("v/facts.csv", example_facts + moments)
-    expect run_command("sheet v") == CommandResult { stdout: sheet }
-  })
-}
-
-test "a moment in the future neither holds a claim up nor moves its deadline" with scenarios {
-  in_office(() => {
-    checked = run_command("check v")
-    write_file("v/facts.csv", "{example_facts}Rotterdam,sailed,2027-12-27 18:00+01:00,\n")
-    expect checked.exit_code == 0 and run_command("check v") == checked
-
-    set_clock(instant(deadline))
-    expect send()
-      == stopped(1, "refused: the claim has been time-barred since 2027-03-27 14:00+01:00")
-  })
-}
-
-test "a voyage folder that's wrong is reported by file" with scenarios {
-  in_office(() => {
-    change_file("v/facts.csv", "Rotterdam,all fast", "Ras Tanura,all fast")
-    expect run_command("sheet v")
-      == stopped(2, `v/facts.csv: Ras Tanura: "all fast" is there twice`)
-    remove_file("v/facts.csv")
-    expect run_command("sheet v") == stopped(2, "v/facts.csv: no such file or folder")
-  })
-}
-
-fn wrong_offset(line: Int) -> CommandResult {
-  stopped(
-    2,
-    "v/facts.csv: from: has a wrong UTC offset, or is a span of time and not one time, "
-      + "on line {line}",
-  )
-}
-
-test "a span isn't taken for a time with its UTC offset" with scenarios {
-  (time_written, span, line) = each(
-    ("12-27 15:08+01:00", "12-27 14:30-15:08", 14),
-    ("fast,2026-12-26 12:00+01:00", "fast,2026-12-26 09:45-10:30", 11),
-  )
-  in_office(() => {
-    change_file("v/facts.csv", time_written, span)
-    expect_all_stop(wrong_offset(line))
-  })
-}
-
-test "spans don't let a claim go out after its deadline" with scenarios {
-  in_office(() => {
-    change_file("v/facts.csv", "12-27 14:00+01:00", "12-27 13:30-14:00")
-    change_file("v/facts.csv", "12-27 15:08+01:00", "12-27 14:30-15:08")
-    set_clock(instant(deadline))
-    expect send() == wrong_offset(13) and mails() == []
-  })
-}
-
-test "ditto marks in an extra column don't swallow a row" with scenarios {
-  statement = example_facts.replace("\n", ",\n").replace("to,\n", "to,remarks\n")
-  in_office(() => {
-    write_file("v/facts.csv", statement)
-    change_file(
-      "v/facts.csv",
-      "10:30+03:00,\nRas Tanura,all",
-      "10:30+03:00,per agent\nRas Tanura,all",
-    )
-    expect run_command("sheet v") == CommandResult { stdout: example_sheet }
-
-    change_file("v/facts.csv", "\nRas Tanura,bad weather", "\"\nRas Tanura,bad weather")
-    change_file("v/facts.csv", "\nRas Tanura,loading", "\"\nRas Tanura,loading")
-    expect_all_stop(
-      stopped(
-        2,
-        "v/facts.csv: a cell that begins on line 4 runs over the line's end, "
-          + "so close its quote or remove the ditto mark",
-      )
-    )
-  })
-}
-
-test "a misspelled or impossible term isn't passed over" with scenarios {
-  (original, replacement, field) = each(
-    ("also_on_demurrage", "also_on_demurage", "also_on_demurage"),
-    (
-      `"exceptions"`,
-      `"half_time": [{"cause": "fog", "in_laytime": true}], "exceptions"`,
-      "in_laytime",
-    ),
-    (`"exceptions"`, `"pumping": {"hours": 24.01}, "exceptions"`, "pumping.hours"),
-    (`"exceptions"`, `"pumping": {"hours": 24, "excuses": []}, "exceptions"`, "excuses"),
-    ("25000", "0", "amount"),
-    ("25000", "0.0000001", "amount"),
-    ("72", "-72", "allowed_hours"),
-    ("72", "72.01", "allowed_hours"),
-    ("USD", "dollars", "currency"),
-    ("Nordic Star", `Nordic\nStar`, "vessel"),
-    ("90", "0", "days"),
-    ("90", `90, "days": 900`, "days"),
-    ("claims@meridian.example", "a@meridian.example, b@meridian.example", "claims_email"),
-  )
-  in_office(() => {
-    change_file("v/charter.json", original, replacement)
-    ran = run_command("sheet v")
-    expect ran.exit_code == 2 and ran.stdout == ""
-    expect ran.stderr.starts_with("demurrage: v/charter.json: ") and ran.stderr.contains(field)
-  })
-}
-
-test "a clause that lists a document twice is an error" with scenarios {
-  again = each("Notice of readiness", "NOTICE-OF-READINESS")
-  in_office(() => {
-    change_file("v/charter.json", `"Pumping log"`, "\"Pumping log\", \"{again}\"")
-    expect_all_stop(
-      stopped(
-        2,
-        "v/charter.json: the time-bar clause lists \"{again}\" twice, so give each document its own name",
-      )
-    )
-  })
-}
-
-test "a cause that half_time lists twice is an error" with scenarios {
-  in_office(() => {
-    add_terms(`"half_time": [{"cause": "storm"}, {"cause": "STORM!", "also_in_laytime": true}]`)
-    expect_all_stop(stopped(2, `v/charter.json: half_time lists "STORM!" twice`))
-  })
-}
-
-test "under a warranty, each discharge port needs discharge commenced" with scenarios {
-  in_office(() => {
-    add_terms(`"pumping": {"hours": 20}`)
-    write_file("v/facts.csv", example_facts + commenced_row)
-
-    // Of 26 hours, 3 were bad weather and 3 were slow. The deadline hasn't moved.
-    expect run_command("check v") == CommandResult {
-      stdout: "MT Nordic Star, voyage 12/26: USD 29,045.13 can be claimed before 2027-03-27 14:00+01:00\n",
-    }
-
-    port = each("Ras Tanura", "Rotterdam")
-    if port == "Rotterdam" {
-      change_file("v/facts.csv", commenced_row, "")
-    } else {
-      change_file("v/facts.csv", "loading completed", "discharge completed")
-    }
-
-    expect_all_stop(
-      stopped(
-        2,
-        "v/facts.csv: {port}: the pumping warranty needs a row for \"discharge commenced\", with no \"to\" time",
-      )
-    )
-  })
-}
-
-fn outside_call(
-  port: Str,
-  cause: Str,
-  from: Str,
-  treatment: Str = "is an agreed exception",
-) -> CommandResult {
-  stopped(
-    2,
-    "v/facts.csv: {port}: \"{cause}\" from {from} {treatment}, "
-      + "but is outside this port call, so check its port and times",
-  )
-}
-
-test "an exception that's typed under the wrong port isn't charged for" with scenarios {
-  in_office(() => {
-    change_file("v/facts.csv", "Rotterdam,shifting", "Ras Tanura,shifting")
-    expect_all_stop(outside_call("Ras Tanura", "shifting to berth", "2026-12-26 09:00+01:00"))
-  })
-}
-
-test "a delay that the terms name has to touch its call, and any other needn't" with scenarios {
-  (from, to, does_touch) = each(
-    ("2026-12-24 20:00+01:00", "2026-12-24 21:59+01:00", false),
-    ("2026-12-24 20:00+01:00", "2026-12-24 21:00Z", true),
-    ("2026-12-24 20:00+01:00", "2026-12-28 00:00+01:00", true),
-    ("2026-12-27 15:08+01:00", "2026-12-27 20:00+01:00", true),
-    ("2026-12-27 15:09+01:00", "2026-12-27 20:00+01:00", false),
-  )
-  (cause, treatment) = each(
-    ("BAD-WEATHER", "is an agreed exception"),
-    ("Storm", "counts as half time"),
-    ("Shore stoppage", "is excused under the pumping warranty"),
-    ("bad wether", ""),
-  )
-  in_office(() => {
-    if cause == "Storm" { add_terms(`"half_time": [{"cause": "storm"}]`) }
-    write_file("v/facts.csv", "{example_facts}Rotterdam,{cause},{from},{to}\n")
-    if cause == "Shore stoppage" {
-      add_terms(`"pumping": {"hours": 24, "excused": ["shore stoppage"]}`)
-      change_file("v/facts.csv", "Rotterdam,hoses", "{commenced_row}Rotterdam,hoses")
-    }
-
-    // The call begins at 22:00 whichever of these comes first.
-    if each(false, true) {
-      change_file("v/facts.csv", "tendered,2026-12-24 22:00", "tendered,2026-12-26 12:00")
-      change_file("v/facts.csv", "all fast,2026-12-26 12:00", "all fast,2026-12-24 22:00")
-    }
-
-    ran = run_command("sheet v")
-    if treatment != "" and not does_touch {
-      expect ran == outside_call("Rotterdam", cause, from, treatment)
-    } else {
-      expect ran.exit_code == 0 and ran.stdout.contains("Delay: {cause}")
-    }
-  })
-}
-
-fn moment_for_delay(
-  port: Str,
-  name: Str,
-  at: Str,
-  cause: Str,
-  treatment: Str = "is an agreed exception",
-) -> CommandResult {
-  stopped(
-    2,
-    "v/facts.csv: {port}: the moment \"{name}\" at {at} names a cause that {treatment}, "
-      + "so enter one delay called \"{cause}\" in its place, with a \"to\" time",
-  )
-}
-
-test "an exception that's written as two moments isn't charged" with scenarios {
-  in_office(() => {
-    change_file(
-      "v/facts.csv",
-      "bad weather,2026-12-02 20:00+03:00,2026-12-03 02:00+03:00",
-      "bad weather commenced,2026-12-02 20:00+03:00,\n"
-        + "Ras Tanura,bad weather ceased,2026-12-03 02:00+03:00,",
-    )
-    expect_all_stop(
-      moment_for_delay(
-        "Ras Tanura",
-        "bad weather commenced",
-        "2026-12-02 20:00+03:00",
-        "bad weather",
-      )
-    )
-  })
-}
-
-test "a moment can't name a cause even beside its delay, but may resemble one" with scenarios {
-  at = "2026-12-26 14:00+01:00"
-  rows = """
-    Rotterdam,ice,{at},2026-12-26 18:00+01:00
-    Rotterdam,notice accepted,{at},
-    Rotterdam,icebreaker alongside,{at},
-    Rotterdam,weather report received,{at},
-
-    """
-  in_office(() => {
-    add_terms(`"half_time": [{"cause": "ice"}]`)
-    write_file("v/facts.csv", example_facts + rows)
-    expect run_command("sheet v").stdout.count("\nEvent: ") == 3
-
-    write_file("v/facts.csv", "{example_facts}{rows}Rotterdam,Stopped (ICE),{at},\n")
-    expect run_command("sheet v")
-      == moment_for_delay("Rotterdam", "Stopped (ICE)", at, "ice", "counts as half time")
-  })
-}
-
-test "an exception whose end was left out isn't taken for a moment, and charged" with scenarios {
-  in_office(() => {
-    change_file("v/facts.csv", ",2026-12-03 02:00+03:00", ",")
-    expect_all_stop(
-      moment_for_delay("Ras Tanura", "bad weather", "2026-12-02 20:00+03:00", "bad weather")
-    )
-  })
-}
-
-test "a half-time or excused cause needs its end, but only under those terms" with scenarios {
-  (cause, agreed, treatment) = each(
-    ("STORM", "storm", "counts as half time"),
-    ("shore-stoppage", "shore stoppage", "is excused under the pumping warranty"),
-  )
-  at = "2026-12-26 13:00+01:00"
-  in_office(() => {
-    write_file(
-      "v/facts.csv",
-      "{example_facts}Rotterdam,discharge commenced,{at},\nRotterdam,{cause},{at},\n",
-    )
-    expect run_command("sheet v").stdout.contains("\nEvent: {cause} ")
-
-    add_terms(
-      `"half_time": [{"cause": "storm"}], "pumping": {"hours": 24, "excused": ["shore stoppage"]}`
-    )
-    expect run_command("sheet v") == moment_for_delay("Rotterdam", cause, at, agreed, treatment)
-  })
-}
-
-test "a cause is found in a moment's name however it's spaced" with scenarios {
-  (name, cause) = each(
-    ("break-down commenced", "breakdown"),
-    ("ship's well sounded", "swell"),
-    ("ice breaking ceased", "Ice-Breaking"),
-  )
-  at = "2026-12-26 14:00+01:00"
-  in_office(() => {
-    add_terms("\"half_time\": [\{\"cause\": \"{cause}\"}]")
-    change_file("v/charter.json", "bad weather", "ice")
-    write_file("v/facts.csv", "{example_facts}Rotterdam,{name},{at},\n")
-    expect run_command("sheet v")
-      == moment_for_delay("Rotterdam", name, at, cause, "counts as half time")
-  })
-}
-
-test "of several errors in a folder, the first in this order is reported" with scenarios {
-  in_office(() => {
-    change_file("v/charter.json", "25000", "-25000")
-    change_file("v/charter.json", `"Pumping log"`, `"Pumping log", "PUMPING LOG"`)
-    add_terms(`"half_time": [{"cause": "fog"}, {"cause": "FOG"}], "pumping": {"hours": 24}`)
-    write_file(
-      "v/facts.csv",
-      example_facts + """
-        Rotterdam,fog,2026-11-02 10:00Z,2026-11-02 11:00Z
-        Rotterdam,fog lifted,2026-12-26 10:00Z,
-        Ras Tanura,fog,2026-11-01 10:00Z,2026-11-01 11:00Z
-        Rotterdam,All Fast,2026-12-26 10:00Z,
-        """,
-    )
-
-    // Each is mended once it has been reported.
-    for (file, problem, original, replacement) in [
-      ("charter.json", `"demurrage_rate.amount"`, "-25000", "25000"),
-      ("charter.json", "the time-bar clause lists", `, "PUMPING LOG"`, ""),
-      ("charter.json", "half_time lists", "FOG", "swell"),
-      ("facts.csv", `Rotterdam: "all fast" is there twice`, "All Fast", "anchored"),
-      ("facts.csv", `Ras Tanura: "fog" from`, "Tanura,fog", "Tanura,rain"),
-      ("facts.csv", "Rotterdam: the pumping warranty", "to\n", "to\n{commenced_row}"),
-      ("facts.csv", `Rotterdam: the moment "fog lifted"`, "fog lifted", "pilot on board"),
-      ("facts.csv", `Rotterdam: "fog" from`, "fog", "rain"),
-    ] {
-      expect run_command("sheet v").stderr.starts_with("demurrage: v/{file}: {problem}")
-      change_file("v/{file}", original, replacement)
-    }
-
-    expect run_command("sheet v").exit_code == 0
-  })
-}
-
-test "exceptions that only touch their call are listed, and stop no time" with scenarios {
-  facts = """
-    port,event,from,to
-    Rotterdam,awaiting berth,2026-12-24 22:00+01:00,2026-12-26 09:00+01:00
-    Rotterdam,shifting to berth,2026-12-26 09:00+01:00,2026-12-26 12:00+01:00
-    Rotterdam,notice tendered,2026-12-26 12:00+01:00,
-    Rotterdam,all fast,2026-12-26 12:00+01:00,
-    Rotterdam,discharge completed,2026-12-27 14:00+01:00,
-    Rotterdam,hoses disconnected,2026-12-27 15:08+01:00,
-    Rotterdam,bad weather,2026-12-27 15:08+01:00,2026-12-27 20:00+01:00
-    """
-  in_office(() => {
-    write_file("v/facts.csv", facts)
-    change_file("v/charter.json", "72", "24")
-    ran = run_command("sheet v")
-    expect ran.exit_code == 0 and ran.stdout.ends_with("""
-      Delay: awaiting berth     2026-12-24 22:00+01:00 to 2026-12-26 09:00+01:00
-      Delay: shifting to berth  2026-12-26 09:00+01:00 to 2026-12-26 12:00+01:00
-      Delay: bad weather        2026-12-27 15:08+01:00 to 2026-12-27 20:00+01:00
-
-      From                    To                            Time  Counts as
-      2026-12-26 12:00+01:00  2026-12-27 12:00+01:00  1d 00h 00m  laytime
-      2026-12-27 12:00+01:00  2026-12-27 15:08+01:00  0d 03h 08m  demurrage
-
-      Laytime used       1d 03h 08m
-      Laytime allowed    1d 00h 00m
-      Time on demurrage  0d 03h 08m (188 min)
-      Demurrage rate     USD 25,000.00 per day
-      Demurrage due      USD 3,263.88
-
-      """)
-  })
-}
-
-test "a voyage whose figures are too large is reported" with scenarios {
-  in_office(() => {
-    change_file("v/charter.json", "90", "3000000")
-    expect run_command("check v")
-      == stopped(2, "the time-bar clause puts the deadline after the year 9999")
-
-    change_file("v/charter.json", "25000", "9000000000000")
-    change_file("v/charter.json", `"day"`, `"minute"`)
-    change_file("v/facts.csv", "2026-12-27 15:08", "2027-12-27 15:08")
-    expect run_command("check v")
-      == stopped(2, "the demurrage comes to more than can be counted in cents")
   })
 }
 
@@ -809,14 +402,6 @@ test "there's no claim for nothing, or for a voyage that isn't over" with scenar
     expect run_command("check v") == stopped(1, "refused: no demurrage is due")
   })
 }
-
-const unconfirmed_ledger = """
-  \{"attempts": [\{
-    "vessel": "M/T NORDIC STAR", "voyage": "12-26", "at": "2027-01-05T10:00:00Z",
-    "to": "claims@meridian.example", "amount": 32170.13, "currency": "USD",
-    "message_id": "1@fjord.example", "attachments": [], "outcome": "unconfirmed"
-  }]}
-  """
 
 test "an unconfirmed attempt holds a voyage until it's settled" with scenarios {
   in_office(() => {
@@ -1118,16 +703,6 @@ test "a ledger that's lost during the review stops the send" with scenarios {
     expect sending.wait_for_exit(1m) == 2
     expect sending.stderr() == "demurrage: books/ledger.json isn't there{lost_ledger_advice}\n"
     expect mails() == [] and read_file("books/ledger.json") is none
-  })
-}
-
-test "what's wrong in a voyage folder is reported before the ledger is looked for" with scenarios {
-  in_office(() => {
-    remove_file(each("v/charter.json", "v/facts.csv", "v/documents/pumping-log.txt"))
-    command = each("check v", "send v")
-    reported = run_command(command)
-    remove_file("books/ledger.json")
-    expect reported.stderr != "" and run_command(command) == reported
   })
 }
 
