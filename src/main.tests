@@ -1,24 +1,21 @@
 // Runs the real main on a simulated machine. The tests in scenes/ share these helpers, and have a
 // file for each subject.
-import file_details
 import io
 import json
-import sim
 import tasks
 import time
 import server/scenarios {
-  Checkpoint, CommandResult, HostProcess, OutgoingCall, becomes_true, check_all_or_nothing,
-  check_concurrent, checkpoint, mail_relay_address, main_host, move_clock, power_loss, read_file,
-  remove_file, run_command, set_certificate_problem, set_disk_fault, set_peer, start_command, wait,
-  write_file,
+  Checkpoint, CommandResult, HostProcess, OutgoingCall, becomes_true, checkpoint,
+  mail_relay_address, main_host, move_clock, power_loss, read_file, remove_file, run_command,
+  set_certificate_problem, set_disk_fault, set_peer, start_command, wait, write_file,
 }
 import ./example { example_charter, example_documents, example_facts, example_sheet }
 import ./ledger { Attempt, Ledger, Outcome }
 
-const empty_ledger = `{"attempts": []}`
+pub const empty_ledger = `{"attempts": []}`
 pub const deadline = "2027-03-27T13:00:00Z"
 
-const unconfirmed_ledger = """
+pub const unconfirmed_ledger = """
   \{"attempts": [\{
     "vessel": "M/T NORDIC STAR", "voyage": "12-26", "at": "2027-01-05T10:00:00Z",
     "to": "claims@meridian.example", "amount": 32170.13, "currency": "USD",
@@ -80,6 +77,11 @@ pub fn in_office(more_settings: [Str] = [], scene: fn()) {
   )
 }
 
+// Runs a test on a machine that has nothing but these settings and files.
+pub fn on_bare_machine(settings: [Str] = [], files: [(Str, [u8])] = [], scene: fn()) {
+  scenarios.run(main, autostart: false, settings: settings, files: files, scene)
+}
+
 pub fn change_file(path: Str, original: Str, replacement: Str) {
   text = read_file(path) else panic("the file is there")
   expect text.contains(original)
@@ -95,7 +97,7 @@ pub const commenced_row = "Rotterdam,discharge commenced,2026-12-26 12:00+01:00,
 pub fn send(folder: Str = "v") -> CommandResult { run_command("send {folder}", input: "y\n") }
 
 // Starts a send, and lets it get as far as its question.
-fn send_until_asked() -> HostProcess {
+pub fn send_until_asked() -> HostProcess {
   sending = start_command("send v")
   expect becomes_true(1m, () => sending.stdout().ends_with("[y/N] "))
   sending
@@ -149,164 +151,6 @@ test "there's no claim for nothing, or for a voyage that isn't over" with scenar
   })
 }
 
-test "an unconfirmed attempt holds a voyage until it's settled" with scenarios {
-  in_office(() => {
-    write_file("books/ledger.json", unconfirmed_ledger)
-    expect run_command("check v") == stopped(
-      1,
-      "refused: this voyage may have been claimed already. Ask whether the mail relay took "
-        + "<1@fjord.example> on 2027-01-05 10:00 UTC, and then run "
-        + `"demurrage settle 1 sent" or "demurrage settle 1 not-sent"`,
-    )
-
-    (finding, listed, exit_code) = each(("sent", "  sent", 1), ("not-sent", "  not sent", 0))
-    expect run_command("settle 1 {finding}") == CommandResult {}
-    expect run_command("ledger").stdout.ends_with("{listed} (settled by hand)\n")
-    expect run_command("check v").exit_code == exit_code
-  })
-}
-
-test "a ledger that's damaged isn't taken for an empty one" with scenarios {
-  damaged = each("", "\{}", unconfirmed_ledger.first_bytes(60))
-  in_office(() => {
-    write_file("books/ledger.json", damaged)
-    ran = run_command(each("check v", "ledger", "settle 1 sent"))
-    expect ran.exit_code == 2 and ran.stderr.starts_with("demurrage: books/ledger.json is damaged")
-    expect read_file("books/ledger.json") == damaged
-  })
-}
-
-const lost_ledger_advice =
-  ". Look for the ledger first, since it may have been moved or its drive may not be mounted. "
-    + `"demurrage start-ledger" is only for first use, and would let voyages be claimed again`
-
-test "a ledger's folder that's missing isn't taken for an empty one" with scenarios {
-  scenarios.run(main, autostart: false, settings: ["DEMURRAGE_LEDGER=bokos"], () => {
-    expect run_command("ledger")
-      == stopped(2, "the ledger's folder bokos isn't there{lost_ledger_advice}")
-  })
-}
-
-test "no folder is assumed for the ledger" with scenarios {
-  scenarios.run(main, autostart: false, () => {
-    expect run_command(each("ledger", "settle 1 sent"))
-      == stopped(2, "set DEMURRAGE_LEDGER to the folder that the ledger is kept in")
-  })
-}
-
-test "of two clerks who settle an attempt at once, one is refused" with scenarios {
-  in_office(() => {
-    write_file("books/ledger.json", unconfirmed_ledger)
-    check_concurrent("settle 1 sent", "settle 1 not-sent", reads: ["ledger"])
-  })
-}
-
-test "whatever fails, an attempt is settled or left as it was" with scenarios {
-  in_office(() => {
-    write_file("books/ledger.json", unconfirmed_ledger)
-    check_all_or_nothing("settle 1 sent", reads: ["ledger"])
-  })
-}
-
-fn already_started(folder: Str) -> CommandResult {
-  stopped(1, "refused: {folder}/ledger.json is there already, and was left alone")
-}
-
-test "a ledger is started once, with no settings" with scenarios {
-  scenarios.run(main, autostart: false, files: [("new/about.txt", "It's kept here.\n")], () => {
-    expect run_command("start-ledger new")
-      == CommandResult { stdout: "Started an empty ledger in new.\n" }
-    expect read_file("new/ledger.json") is some(saved) and json.decode<Ledger>(saved).attempts == []
-    expect run_command("start-ledger new") == already_started("new")
-  })
-}
-
-test "starting leaves a ledger alone, even a damaged one" with scenarios {
-  saved = each(unconfirmed_ledger, "", "\{\"attem")
-  in_office(() => {
-    write_file("books/ledger.json", saved)
-    expect run_command("start-ledger books") == already_started("books")
-    expect read_file("books/ledger.json") == saved
-  })
-}
-
-test "a ledger isn't started where there's no folder" with scenarios {
-  in_office(() => {
-    folder = each("bokos", "v/facts.csv")
-    expect run_command("start-ledger {folder}")
-      == stopped(2, "the ledger's folder {folder} isn't there")
-    expect read_file("{folder}/ledger.json") is none
-  })
-}
-
-test "of two clerks who start a ledger at once, one is refused" with scenarios {
-  in_office(() => {
-    remove_file("books/ledger.json")
-    check_concurrent("start-ledger books", "start-ledger books")
-  })
-}
-
-test "a ledger that's put back during a start isn't replaced" with scenarios {
-  in_office(() => {
-    remove_file("books/ledger.json")
-    operation = each(1..=30)
-    (started, was_there) = sim.pause_at_file_operation(
-      operation,
-      10s,
-      () => run_command("start-ledger books"),
-      _ => {
-        is_there = read_file("books/ledger.json") is not none
-        write_file("books/ledger.json", unconfirmed_ledger)
-        is_there
-      },
-    )
-
-    if operation == 30 { expect was_there is none }  // So no operation was left out.
-    expect if was_there == false {
-      started == already_started("books")
-    } else {
-      started.exit_code == 0
-    }
-
-    expect if was_there is not none { read_file("books/ledger.json") == unconfirmed_ledger }
-  })
-}
-
-test "a slow start doesn't erase a claim, even on a drive that can only look and then rename"
-    with scenarios {
-  in_office(() => {
-    remove_file("books/ledger.json")
-    main_host().edit_disk(disk => {
-      disk.supports_links = false
-      disk.supports_new_renames = false
-    })
-
-    operation = each(1..=30)
-    (slow, quick) = sim.pause_at_file_operation(
-      operation,
-      10s,
-      () => run_command("start-ledger books"),
-      _ => {
-        started = run_command("start-ledger books")
-        expect send().exit_code == 0
-        started
-      },
-    )
-
-    if operation == 30 { expect quick is none }  // So no operation was left out.
-    other = quick else return
-    expect [slow.exit_code, other.exit_code].sorted() == [0, 1]
-    expect outcomes() == [:sent]
-  })
-}
-
-test "whatever fails, a ledger is started whole or not at all" with scenarios {
-  in_office(() => {
-    remove_file("books/ledger.json")
-    check_all_or_nothing("start-ledger books", reads: ["ledger"])
-  })
-}
-
 test "a claim is mailed once, even from a copy of its folder" with scenarios {
   in_office(() => {
     expect send().stdout.ends_with("Sent to claims@meridian.example, and recorded as attempt 1.\n")
@@ -335,23 +179,6 @@ test "voyage 012/26 isn't mailed after 12/26, or the other way round" with scena
     expect send()
       == stopped(1, "refused: this voyage was already claimed on 2027-01-05 10:00 UTC (attempt 1)")
     expect mails() == []
-  })
-}
-
-test "a ledger that has a voyage in two spellings still works" with scenarios {
-  in_office(() => {
-    attempt = unconfirmed_ledger.trim_prefix(`{"attempts": [`).trim_suffix("]}")
-    write_file(
-      "books/ledger.json",
-      "\{\"attempts\": [{attempt}, {attempt.replace("12-26", "012/26")}]}",
-    )
-    expect run_command("ledger").stdout.lines().size == 3
-
-    (finding, exit_code) = each(("sent", 1), ("not-sent", 0))
-    expect run_command("settle 1 not-sent").exit_code == 0
-    expect send().exit_code == 1
-    expect run_command("settle 2 {finding}").exit_code == 0
-    expect send().exit_code == exit_code
   })
 }
 
@@ -395,20 +222,6 @@ test "a mail is withheld if the deadline passes after its attempt is recorded" w
   })
 }
 
-test "an attempt can't be settled while its mail is going out" with scenarios {
-  in_office(() => {
-    set_peer("smtp", :slow(5s))
-    sending = start_command("send v", piped_input: "y\n")
-    expect becomes_true(1m, () => outcomes() == [:unconfirmed])
-
-    settling = start_command("settle 1 not-sent")
-    expect sending.wait_for_exit(10m) == 0
-    expect settling.wait_for_exit(1m) == 1
-    expect settling.stderr() == "demurrage: refused: attempt 1 is already recorded as sent\n"
-    expect mails().size == 1 and outcomes() == [:sent]
-  })
-}
-
 test "a slow send doesn't erase a claim that was made after its lock was removed" with scenarios {
   in_office(() => {
     add_voyage("next", "13/26")
@@ -425,30 +238,6 @@ test "a slow send doesn't erase a claim that was made after its lock was removed
     expect sending.stderr().ends_with("Run \"demurrage settle 1 sent\"\n")
     expect outcomes() == [:unconfirmed, :sent]
     expect send("next").exit_code == 1 and mails().size == 2
-  })
-}
-
-test "without its ledger, a voyage isn't mailed again and nothing is recorded" with scenarios {
-  in_office(() => {
-    expect send().exit_code == 0
-    remove_file("books/ledger.json")
-    remove_file("books/ledger.lock")
-
-    expect run_command(each("send v", "check v", "ledger", "settle 1 sent"), input: "y\n")
-      == stopped(2, "books/ledger.json isn't there{lost_ledger_advice}")
-    expect mails().size == 1
-    expect read_file("books/ledger.json") is none and read_file("books/ledger.lock") is none
-  })
-}
-
-test "a ledger that's lost during the review stops the send" with scenarios {
-  in_office(() => {
-    sending = send_until_asked()
-    remove_file("books/ledger.json")
-    sending.type_text("y\n")
-    expect sending.wait_for_exit(1m) == 2
-    expect sending.stderr() == "demurrage: books/ledger.json isn't there{lost_ledger_advice}\n"
-    expect mails() == [] and read_file("books/ledger.json") is none
   })
 }
 
@@ -510,88 +299,6 @@ test "clerks who send at the same time mail each voyage once" with scenarios {
 
     expect runs.map(ran => ran.exit_code).sorted() == [0, 0, 1]
     expect mails().size == 2 and outcomes() == [:sent, :sent]
-  })
-}
-
-fn make_link(target: Path, at: Path) {
-  file_details.make_symlink(target, at) catch _ { panic("the link can be made") }
-}
-
-fn send_with(ledger_folder: Str, folder: Str = "v") -> CommandResult {
-  run_command("DEMURRAGE_LEDGER={ledger_folder} send {folder}", input: "y\n")
-}
-
-fn linked_ledger(folder: Str) -> CommandResult {
-  stopped(
-    2,
-    "{folder}/ledger.json is a symbolic link, which could let a voyage be mailed twice. "
-      + "Set DEMURRAGE_LEDGER to the ledger's own folder",
-  )
-}
-
-test "a clerk whose ledger.json is a link doesn't mail a voyage a second time" with scenarios {
-  in_office(() => {
-    write_file("/tmp/books/ledger.json", empty_ledger)
-    write_file("/tmp/b2/.keep", "")
-    make_link("../books/ledger.json", "/tmp/b2/ledger.json")
-    folders = ["/tmp/books", "/tmp/b2"]
-    runs = simulate(only: [], () => tasks.map_index(2, index => send_with(folders[index])))
-
-    expect mails().size == 1
-    expect runs[0].exit_code == 0 and runs[1] == linked_ledger("/tmp/b2")
-    expect read_file("/tmp/b2/ledger.lock") is none
-  })
-}
-
-// Ways to reach the ledger in /tmp/books: the folder that a clerk sets, and the link that it takes.
-table Route       | folder: Str  | link: Str               | target: Str            | is_own_folder: Bool {
-  own             | "/tmp/books" | "/tmp/books/other.json" | "ledger.json"          | true
-  folder_link     | "/tmp/alias" | "/tmp/alias"            | "books"                | true
-  file_link       | "/tmp/b2"    | "/tmp/b2/ledger.json"   | "../books/ledger.json" | false
-  link_to_link    | "/tmp/b3"    | "/tmp/b3/ledger.json"   | "/tmp/b2/ledger.json"  | false
-  link_from_above | "/tmp"       | "/tmp/ledger.json"      | "alias/ledger.json"    | false
-}
-
-test "however two clerks reach the ledger, what's mailed is mailed once and stays in it" (
-  first: Route,
-  second: Route,
-  is_same_voyage: Bool,
-) with scenarios {
-  in_office(() => {
-    write_file("/tmp/books/ledger.json", empty_ledger)
-    for folder in ["/tmp/b2", "/tmp/b3"] { write_file("{folder}/.keep", "") }
-    for route in Route.all {
-      make_link(system.any_path(route.target), system.any_path(route.link))
-    }
-
-    add_voyage("next", if is_same_voyage { "12/26" } else { "13/26" })
-
-    clerks = [(first, "v"), (second, "next")]
-    runs = simulate(only: [], () => {
-      tasks.map_index(2, index => send_with(clerks[index].0.folder, clerks[index].1))
-    })
-
-    saved = read_file("/tmp/books/ledger.json") else panic("the ledger is there")
-    expect json.decode<Ledger>(saved).attempts.map(attempt => "<{attempt.message_id}>")
-      == mails().map(mail => Text(mail.header("message-id")))
-
-    able = clerks.count(((route, _)) => route.is_own_folder)
-    expect mails().size == if is_same_voyage { min(able, 1) } else { able }
-    expect runs.count(ran => ran.exit_code == 0) == mails().size
-  })
-}
-
-test "a ledger.json that becomes a link during the review stops every command" with scenarios {
-  in_office(() => {
-    sending = send_until_asked()
-    remove_file("books/ledger.json")
-    write_file("books/moved/ledger.json", empty_ledger)
-    make_link("moved/ledger.json", "books/ledger.json")
-    sending.type_text("y\n")
-    expect sending.wait_for_exit(1m) == 2 and sending.stderr() == linked_ledger("books").stderr
-
-    expect run_command(each("check v", "ledger", "settle 1 sent")) == linked_ledger("books")
-    expect mails() == [] and read_file("books/moved/ledger.json") == empty_ledger
   })
 }
 
@@ -704,7 +411,7 @@ test "the commands agree with a plain list of attempts" (actions: Actions) with 
 
 test "a relay that only prints mail is refused" with scenarios {
   settings: [Str] = ["DEMURRAGE_LEDGER=v", "DEMURRAGE_FROM=clerk@fjord.example", "SMTP=log"]
-  scenarios.run(main, autostart: false, settings: settings, () => {
+  on_bare_machine(settings: settings, () => {
     set_clock(instant("2027-01-07T09:00:00Z"))
     add_voyage("v")
     write_file("v/ledger.json", empty_ledger)
