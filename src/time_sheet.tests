@@ -3,6 +3,7 @@ import ./charter { Charter }
 import ./example { example_charter, example_facts }
 import ./facts
 import ./laytime
+import ./money
 import ./visits { Allowance, Cause, Small, Visit }
 
 // A line of a port's count, as the charterer reads it.
@@ -60,12 +61,13 @@ test "a charterer who adds up the printed lines gets the printed totals" (
 }
 
 // The sheet for the example's charter with other laytime terms, from its exceptions on.
-fn sheet_under(laytime_terms: Str, statement: Str) -> Text {
-  terms = Charter {
+fn sheet_under(laytime_terms: Str, statement: Str, rate: Str? = none) -> Text {
+  var terms = Charter {
     ..json.decode<Charter>(example_charter),
     laytime: json.decode_strict<laytime.Terms>(laytime_terms),
   }
 
+  if rate is some(other) { terms.demurrage_rate = json.decode_strict<money.Rate>(other) }
   sheet = write(Voyage.new(terms, facts.parse(statement)))
   sheet[sheet.find_bytes("Exceptions") else panic("it's on the sheet")..]
 }
@@ -395,6 +397,98 @@ test "an excused delay begins no line of its own, and a tie goes to the earlier 
     "0d 01h 00m half demurrage: Swell",
     "0d 01h 00m half demurrage: storm",
   ]
+}
+
+test "shuffled rows are put in order, with a second call at a port and a rate per hour" {
+  terms = `{"allowed_hours": 20, "notice_hours": 6, "exceptions": [{"cause": "bad weather"}]}`
+  rate = `{"amount": 1041.675, "currency": "EUR", "per": "hour"}`
+  statement = """
+    port,event,from,to
+    Rotterdam 2,hoses disconnected,2026-12-06 04:07+01:00,
+    Rotterdam,bad weather,2026-12-05 14:00+01:00,2026-12-05 16:00+01:00
+    Mongstad,notice tendered,2026-12-01 06:00+01:00,
+    Rotterdam,all fast,2026-12-05 10:00+01:00,
+    Mongstad,all fast,2026-12-01 04:00+01:00,
+    Rotterdam 2,all fast,2026-12-05 21:00+00:00,
+    Mongstad,hoses disconnected,2026-12-01 16:00+01:00,
+    Rotterdam,notice tendered,2026-12-05 00:00+01:00,
+    Rotterdam 2,notice tendered,2026-12-05 20:00+01:00,
+    Mongstad,loading completed,2026-12-01 15:00+01:00,
+    Rotterdam,hoses disconnected,2026-12-05 20:00+01:00,
+    Rotterdam 2,discharge completed,2026-12-06 04:00+01:00,
+    Rotterdam,discharge completed,2026-12-05 19:00+01:00,
+    """
+  expect sheet_under(terms, statement, rate) == """
+    Exceptions           bad weather
+
+    MONGSTAD (loading)
+    Notice tendered     2026-12-01 06:00+01:00
+    All fast            2026-12-01 04:00+01:00
+    Loading completed   2026-12-01 15:00+01:00
+    Hoses disconnected  2026-12-01 16:00+01:00
+
+    From                    To                            Time  Counts as
+    2026-12-01 04:00+01:00  2026-12-01 16:00+01:00  0d 12h 00m  laytime
+
+    ROTTERDAM (discharge)
+    Notice tendered      2026-12-05 00:00+01:00
+    All fast             2026-12-05 10:00+01:00
+    Discharge completed  2026-12-05 19:00+01:00
+    Hoses disconnected   2026-12-05 20:00+01:00
+    Delay: bad weather   2026-12-05 14:00+01:00 to 2026-12-05 16:00+01:00
+
+    From                    To                            Time  Counts as
+    2026-12-05 06:00+01:00  2026-12-05 14:00+01:00  0d 08h 00m  laytime
+    2026-12-05 14:00+01:00  2026-12-05 16:00+01:00  0d 02h 00m  demurrage
+    2026-12-05 16:00+01:00  2026-12-05 20:00+01:00  0d 04h 00m  demurrage
+
+    ROTTERDAM 2 (discharge)
+    Notice tendered      2026-12-05 20:00+01:00
+    All fast             2026-12-05 21:00+00:00
+    Discharge completed  2026-12-06 04:00+01:00
+    Hoses disconnected   2026-12-06 04:07+01:00
+
+    From                    To                            Time  Counts as
+    2026-12-05 22:00+01:00  2026-12-06 04:07+01:00  0d 06h 07m  demurrage
+
+    Laytime used       1d 08h 07m
+    Laytime allowed    0d 20h 00m
+    Time on demurrage  0d 12h 07m (727 min)
+    Demurrage rate     EUR 1,041.675 per hour
+    Demurrage due      EUR 12,621.62
+
+    """
+}
+
+test "hours are decimal, and laytime to spare comes to nothing" {
+  terms = `{"allowed_hours": 72.3, "notice_hours": 6, "exceptions": []}`
+  rate = `{"amount": 17.3611, "currency": "USD", "per": "minute"}`
+  statement = """
+    port,event,from,to
+    Rotterdam,notice tendered,2026-12-10 06:00+01:00,
+    Rotterdam,all fast,2026-12-11 08:00+01:00,
+    Rotterdam,discharge completed,2026-12-12 20:00+01:00,
+    Rotterdam,hoses disconnected,2026-12-12 21:00+01:00,
+    """
+  expect sheet_under(terms, statement, rate) == """
+    Exceptions           none
+
+    ROTTERDAM (discharge)
+    Notice tendered      2026-12-10 06:00+01:00
+    All fast             2026-12-11 08:00+01:00
+    Discharge completed  2026-12-12 20:00+01:00
+    Hoses disconnected   2026-12-12 21:00+01:00
+
+    From                    To                            Time  Counts as
+    2026-12-10 12:00+01:00  2026-12-12 21:00+01:00  2d 09h 00m  laytime
+
+    Laytime used       2d 09h 00m
+    Laytime allowed    3d 00h 18m
+    Time on demurrage  0d 00h 00m (0 min)
+    Demurrage rate     USD 17.3611 per minute
+    Demurrage due      USD 0.00
+
+    """
 }
 
 test "the most laytime that can be written is still allowed" {
@@ -792,6 +886,9 @@ test "the lines and the amount are those of a count of one minute at a time" (
 // A moment, and the row of the statement that it's typed before.
 data TypedMoment { is_at_first_port: Bool, minute: u8, before_row: Small }
 
+// A long name widens its column.
+fn squeezed(line: Str) -> Text { line.words().list().join(" ") }
+
 test "moments add their own rows to a sheet, and change nothing else" (
   first: Visit,
   second: Visit,
@@ -829,6 +926,3 @@ test "moments add their own rows to a sheet, and change nothing else" (
     expect section.filter(line => line.starts_with("Event: ")) == expected
   }
 }
-
-// A long name widens its column.
-fn squeezed(line: Str) -> Text { line.words().list().join(" ") }
