@@ -56,8 +56,9 @@ fn check_clause(documents: [Document], sailed: Voyage) fails Failure {
 
   var reason = "documents that the time-bar clause names are missing: {missing.join(", ")}"
 
-  // Any other file with one of those names would have met the clause, so these are printed sheets.
   sheets = documents.filter(document => missing.any(name => document.answers_to(name)))
+
+  // Any other file with one of those names would have met the clause, so these are printed sheets.
   prove every sheet in sheets { is_printed(sheet, present) }
   if not sheets.is_empty() {
     file_names = sheets.map(sheet => sheet.name).join(", ")
