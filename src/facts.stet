@@ -296,6 +296,14 @@ fn time_of(times: Map<Milestone, Stamp>, milestone: Milestone, port: Str) -> Sta
 }
 
 fn Milestones.check_order(self, port: Str) fails Invalid {
+  // This is just what PortCall requires.
+  claim succeeds
+    == (@notice_tendered.minute <= @completed.minute
+      and @all_fast.minute <= @completed.minute <= @hoses_disconnected.minute
+      and if @discharge_commenced is some(commenced) {
+        @operation is :discharge and @all_fast.minute <= commenced.minute <= @completed.minute
+      })
+
   if @completed.minute < max(@notice_tendered.minute, @all_fast.minute) {
     fail invalid(port, "{@operation.name} is completed before notice is tendered or all is fast")
   }
